@@ -1,0 +1,23 @@
+# Notes
+
+## Open questions
+SPEC.md is a brief, so these were decided here.
+- **Is a clock allowed, with "no central control"?** It asks for cycles, so there's a clock. But what
+  a stage does in a cycle depends only on itself and its two neighbors. No stall signal runs along
+  the pipeline, so each stream carries at most one item in two cycles.
+- **How does the register file learn what to send?** The fetcher tells it which registers each
+  instruction reads, as in Sproull, Sutherland and Molnar's design. That's the only wire that
+  bypasses the stages.
+- **Does an instruction that has been executed cancel a result?** It cancels the old value, and puts
+  its own in that place. Otherwise a later instruction that had asked for the register would starve.
+- **May there be several units of a kind?** Yes, since the spec speaks of the last one. A stage has
+  at most one unit, and a placement needs at least one of each kind.
+
+## What must always hold
+1. An instruction and a result never pass each other without being compared.
+2. Each operand comes from the latest earlier instruction that writes it.
+3. An instruction never moves beyond the last unit able to execute it until it has been executed.
+4. A placement changes only the time. Every placement finishes a program that halts, and leaves the
+   registers and memory as running one instruction at a time would.
+5. Every stage decides from what it and its neighbors hold, and nothing else.
+6. The pictures and the times are those of the run that took place.
