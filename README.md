@@ -1,0 +1,2 @@
+# counterflow
+An emulator of a counterflow pipeline, in which instructions climb while results descend.

@@ -1,0 +1,118 @@
+// The instructions of the invented machine, and how they're read from bytes.
+//
+// The machine has 16 registers and 65,536 words of data memory, all of 16 bits. An instruction is
+// four bytes:
+//
+//   byte 0      the opcode
+//   byte 1      the registers x and y, with x in the high four bits
+//   bytes 2, 3  the number n, with its high byte first, or else the register z
+//
+// A field that the instruction doesn't use has to be zero.
+
+must not panic
+
+pub const register_count = 16
+pub const instruction_size = 4
+
+pub type Word = u16
+pub type Register = u8 where it < register_count
+pub type Address = u16  // This counts instructions, and not bytes.
+
+pub type Unit = arithmetic | memory
+
+// Says which fields an instruction uses, and which kind of unit executes it.
+pub table Form | unit: Unit? {
+  bare         | none
+  jump         | none
+  constant     | :arithmetic
+  immediate    | :arithmetic
+  registers    | :arithmetic
+  branch       | :arithmetic
+  load         | :memory
+  store        | :memory
+}
+
+// `cycles` is how long a unit works on the instruction.
+pub table Opcode | code: u8 | form: Form | cycles: u8 {
+  halt           | 0x00     | :bare      | 0
+  set            | 0x01     | :constant  | 1
+  addi           | 0x02     | :immediate | 1
+  add            | 0x10     | :registers | 1
+  sub            | 0x11     | :registers | 1
+  mul            | 0x12     | :registers | 4
+  band           | 0x13     | :registers | 1
+  bor            | 0x14     | :registers | 1
+  bxor           | 0x15     | :registers | 1
+  shl            | 0x16     | :registers | 1
+  shr            | 0x17     | :registers | 1
+  load           | 0x20     | :load      | 3
+  store          | 0x21     | :store     | 3
+  jump           | 0x30     | :jump      | 0
+  jeq            | 0x31     | :branch    | 1
+  jne            | 0x32     | :branch    | 1
+  jlt            | 0x33     | :branch    | 1
+}
+
+// An instruction reads `left` and `right`, and writes `target`. In a load or a store, `left` is the
+// base of the address.
+pub data Instruction {
+  opcode: Opcode,
+  target: Register? = none,
+  left: Register? = none,
+  right: Register? = none,
+  number: Word = 0,
+}
+
+pub type Malformed = unknown_opcode | unused_field | no_such_register
+
+pub fn decode(bytes: [u8]) -> Instruction {
+  require bytes.size == instruction_size
+
+  opcode =
+    Opcode.all.first_where(known => known.code == bytes[0]) else fail Malformed.unknown_opcode
+
+  x: Register = bytes[1] / 16
+  y: Register = bytes[1] % 16
+  number = u16(bytes[2]) * 256 + bytes[3]
+  match opcode.form {
+    :bare if bytes[1] == 0 and number == 0 => Instruction { opcode }
+    :jump if bytes[1] == 0 => Instruction { opcode, number }
+    :constant if y == 0 => Instruction { opcode, target: x, number }
+    :bare | :jump | :constant => fail Malformed.unused_field
+    :immediate | :load => Instruction { opcode, target: x, left: y, number }
+    :store => Instruction { opcode, left: y, right: x, number }
+    :branch => Instruction { opcode, left: x, right: y, number }
+    :registers => {
+      z = Register.of(number) else fail Malformed.no_such_register
+      Instruction { opcode, target: x, left: y, right: z }
+    }
+  }
+}
+
+pub fn Instruction.unit(self) -> Unit? { @opcode.form.unit }
+
+// Returns the address that a jump or a branch names.
+pub fn Instruction.destination(self) -> Address? {
+  if @opcode.form is :jump | :branch { @number } else { none }
+}
+
+fn register_name(register: Register?) -> Text {
+  if register is some(number) { "r{number}" } else { "" }
+}
+
+pub fn Instruction.assembly(self) -> Text {
+  name = @opcode.name
+  target = register_name(@target)
+  left = register_name(@left)
+  right = register_name(@right)
+  match @opcode.form {
+    :bare => "{name}"
+    :jump => "{name} {@number}"
+    :constant => "{name} {target}, {@number}"
+    :immediate => "{name} {target}, {left}, {i16.wrap(@number)}"
+    :registers => "{name} {target}, {left}, {right}"
+    :branch => "{name} {left}, {right}, {@number}"
+    :load => "{name} {target}, [{left}+{@number}]"
+    :store => "{name} {right}, [{left}+{@number}]"
+  }
+}

@@ -1,0 +1,72 @@
+// A whole program, read from its bytes and checked before it runs.
+
+must not panic
+
+import ./instruction { Address, Instruction, Malformed, decode, instruction_size }
+
+// The address just past the last instruction has to fit in 16 bits too.
+const max_instructions = 65535
+
+pub type Program { pub readonly instructions: List<Instruction> }
+  where instructions.size <= max_instructions
+
+pub type Invalid =
+  | partial_instruction(byte_count: Size)
+  | too_long
+  | malformed(address: Size, Malformed)
+  | wild_jump(address: Size, destination: Address)
+
+pub Invalid is Shown {
+  fn text(self) -> Text {
+    match self {
+      :partial_instruction(byte_count) => {
+        "an instruction is 4 bytes, but the program has {byte_count.with_noun("byte", "bytes")}"
+      }
+      :too_long => "the program has more than {max_instructions} instructions"
+      :malformed(address, :unknown_opcode) => "instruction {address} has an unknown opcode"
+      :malformed(address, :unused_field) => {
+        "instruction {address} has an unused field that isn't zero"
+      }
+      :malformed(address, :no_such_register) => "instruction {address} names a register above r15"
+      :wild_jump(address, destination) => {
+        "instruction {address} jumps to {destination}, which is outside the program"
+      }
+    }
+  }
+}
+
+pub fn load(bytes: [u8]) -> Program {
+  // A jump lands on an instruction, or just past the last one.
+  claim if succeeds {
+    every loaded in result.instructions {
+      if loaded.destination() is some(to) { to <= result.instructions.size }
+    }
+  }
+
+  if bytes.size % instruction_size != 0 { fail Invalid.partial_instruction(bytes.size) }
+  count = bytes.size / instruction_size
+  if count > max_instructions { fail Invalid.too_long }
+
+  var instructions = List<Instruction>()
+  for address in 0..count {
+    start = address * instruction_size
+    decoded = decode(bytes[start..start + instruction_size]) catch problem {
+      fail Invalid.malformed(address, problem)
+    }
+
+    if decoded.destination() is some(to) and to > count { fail Invalid.wild_jump(address, to) }
+    instructions.push(decoded)
+  }
+
+  Program { instructions }
+}
+
+pub fn Program.listing(self) -> Text {
+  var listing = ""
+  width = "{@instructions.size}".size
+  for address, listed in @instructions {
+    listing.add("{"{address}".pad_start(width)}  {listed.assembly()}\n")
+  }
+
+  listing
+}
