@@ -3,15 +3,19 @@
 import cli
 import io
 import system
+import ./hex
 import ./program { Program }
 
 // Emulates a counterflow pipeline, in which instructions climb while results descend.
-data Options { command: Command }
+data Options {
+  hex: Bool,  // the program is written in hex, with # before a comment
+  command: Command,
+}
 
 type Command =
   | list(program: cli.FileOrDash)  // print a program's instructions
 
-Options is cli.Cli { command as "COMMAND" }
+Options is cli.Cli { hex as "-x --hex", command as "COMMAND" }
 
 table Failure | exit_code: u8 {
   bad_input   | 2
@@ -20,12 +24,13 @@ table Failure | exit_code: u8 {
 
 type Stopped { failure: Failure, message: Text }
 
-fn read_program(file: cli.FileOrDash) -> Program {
-  bytes = io.reader_or_stdin(file.path()).read_all() catch e {
+fn read_program(file: cli.FileOrDash, is_hex: Bool) -> Program {
+  {
+    contents = io.reader_or_stdin(file.path()).read_all()
+    program.load(if is_hex { hex.parse(contents) } else { contents })
+  } catch e {
     fail Stopped { failure: :bad_input, message: "{e}" }
   }
-
-  program.load(bytes) catch e { fail Stopped { failure: :bad_input, message: "{e}" } }
 }
 
 fn print(text: Str) {
@@ -36,7 +41,7 @@ fn print(text: Str) {
 
 fn perform(options: Options) {
   match options.command {
-    :list(file) => print(read_program(file).listing())
+    :list(file) => print(read_program(file, options.hex).listing())
   }
 }
 

@@ -24,3 +24,22 @@ test "a program that can't be read is refused" with scenarios {
     expect run_command("list -", input: "abcd") == refusal("instruction 0 has an unknown opcode")
   })
 }
+
+test "a program may be written in hex" with scenarios {
+  with_tool(() => {
+    expect run_command("list --hex -", input: "01 10 0005 # five\n")
+      == CommandResult { stdout: "0  set r1, 5\n" }
+    expect run_command("-x list -", input: "\nhalt")
+      == refusal("line 2: expected pairs of hex digits")
+  })
+}
+
+const examples = embed "../examples/"
+
+test "each example's comments say what its bytes do" {
+  for (_, text) in examples {
+    comments = text.utf8_lossy().lines()[1..].map(line => line.cut('#').1?.words().list().join(" "))
+    listing = program.load(hex.parse(text)).listing()
+    expect listing.lines().map(line => some(line.words().list().join(" "))) == comments
+  }
+}
