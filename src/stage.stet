@@ -1,6 +1,8 @@
 // One stage of the pipeline. Nothing here can see another stage.
 
 import ./flight { Binding, Flight, Packet }
+import ./placement { Site }
+import ./units { Memory }
 
 // What a stage has just done, for the pictures and the counts.
 pub type Event =
@@ -9,6 +11,10 @@ pub type Event =
   | canceled(Binding)  // The instruction will write this register, so the value is obsolete.
   | replaced(Binding, Binding)  // The same, but it has the new value already.
   | flushed(Flight)  // The instruction was on a wrong path.
+  | stalled  // It lacks an operand or the turn, and this is its last unit.
+  | worked  // The unit has spent a cycle on it, and needs more.
+  | blocked  // It's finished, but the packet here has no room for its result.
+  | executed(Flight)
 
 pub type Stage { pub readonly flight: Flight? = none, pub readonly packet: Packet = Packet {} }
 
@@ -30,6 +36,27 @@ pub fn Stage.release_flight(edit self) -> Flight {
 }
 
 pub fn Stage.release_packet(edit self) -> Packet { replace(edit @packet, Packet {}) }
+
+// Gives the stage's unit one cycle.
+pub fn Stage.work(edit self, site: Site, edit memory: Memory, report: fn(Event)) {
+  edit flight = @flight else return
+  if flight.is_executed or flight.instruction.unit() != site.unit { return }
+  if not flight.is_ready() {
+    if site.is_last { report(:stalled) }
+    return
+  }
+
+  cycles = flight.instruction.opcode.cycles
+  if flight.cycles_worked < cycles { flight.cycles_worked += 1 }
+  if flight.cycles_worked < cycles {
+    report(:worked)
+  } else if flight.instruction.target is not none and not @packet.has_room() {
+    report(:blocked)
+  } else {
+    units.execute(edit flight, edit @packet, edit memory)
+    report(:executed(flight))
+  }
+}
 
 // Compares an instruction with a packet that has come to share its stage. Returns what the
 // instruction becomes, or none if the packet says that it should never have been fetched.
@@ -69,4 +96,36 @@ fn exchange(edit flight: Flight, binding: Binding, report: fn(Event)) -> Binding
   newer = Binding { ..binding, value: flight.value }
   report(:replaced(binding, newer))
   newer
+}
+
+// All that a stage shows to its neighbors.
+pub data Signals { offers_flight: Bool, has_flight: Bool, has_packet: Bool }
+
+pub fn Stage.signals(self, site: Site) -> Signals {
+  Signals {
+    offers_flight: @flight is some(flight) and may_leave(flight, site),
+    has_flight: @flight is not none,
+    has_packet: not @packet.is_empty(),
+  }
+}
+
+// An instruction that isn't ready moves on to a later unit, if there is one.
+fn may_leave(flight: Flight, site: Site) -> Bool {
+  is_last_chance = site.is_last and flight.instruction.unit() == site.unit
+  flight.is_executed or (flight.cycles_worked == 0 and not is_last_chance)
+}
+
+// Only one thing crosses between two stages in a cycle. If an instruction and a packet both did,
+// they'd trade places without ever sharing a stage.
+pub type Crossing = nothing | flight_rises | packet_falls
+
+// The packet goes first, so results never wait for instructions, and always drain.
+pub fn arbitrate(below: Signals, above: Signals) -> Crossing {
+  if above.has_packet and not below.has_packet {
+    :packet_falls
+  } else if below.offers_flight and not above.has_flight {
+    :flight_rises
+  } else {
+    :nothing
+  }
 }

@@ -1,4 +1,4 @@
-import ./instruction { Register, Word, decode }
+import ./instruction { Address, Register, Word, decode }
 
 const add_r1_r2_r3: u32 = 0x10_12_0003
 const add_r1_r1_r1: u32 = 0x10_11_0001
@@ -58,4 +58,64 @@ test "arithmetic lets the turn past" {
 test "a redirect flushes the instruction, which leaves the results alone" {
   packet = Packet { ..carrying(1, 7), redirect: 9 }
   expect meeting(fetched(add_r1_r1_r1), packet) == Stage { packet }
+}
+
+const early_adder = Site { unit: :arithmetic, is_last: false }
+const last_adder = Site { unit: :arithmetic, is_last: true }
+const last_memory = Site { unit: :memory, is_last: true }
+
+// Works for a cycle, with 99 in word 10 of memory.
+fn Stage.events_of_work(edit self, site: Site) -> List<Event> {
+  var memory = Box.of([Word(0); 1 << 16]), events = List<Event>()
+  memory[10] = 99
+  @work(site, edit memory, event => events.push(event))
+  events
+}
+
+test "an instruction that lacks an operand passes every unit but its last" {
+  var stage = Stage { flight: fetched(add_r1_r2_r3) }
+  expect stage.events_of_work(early_adder) == [] and stage.signals(early_adder).offers_flight
+  expect stage.events_of_work(last_memory) == [] and stage.signals(last_memory).offers_flight
+  expect stage.events_of_work(last_adder) == [:stalled]
+  expect not stage.signals(last_adder).offers_flight
+}
+
+test "a load waits for the turn, works for three cycles, and gives the turn back" {
+  var stage = Stage { flight: Flight { ..fetched(load_r1), left: 6 } }
+  expect stage.events_of_work(last_memory) == [:stalled]
+
+  stage.accept_packet(Packet { has_turn: true }, _ => {})
+  for _ in 0..2 {
+    expect stage.events_of_work(last_memory) == [:worked]
+    expect not stage.signals(Site { ..last_memory, is_last: false }).offers_flight
+  }
+
+  expect stage.events_of_work(last_memory) is [:executed(_)]
+  expect stage.packet == Packet { ..carrying(1, 99), has_turn: true }
+  expect stage.signals(last_memory).offers_flight
+}
+
+test "a result waits for room in the packet" {
+  full = Packet { ..carrying(2, 20), second: Binding { register: 3, value: 30 } }
+  var stage = meeting(fetched(add_r1_r2_r3), full)
+  expect stage.events_of_work(early_adder) == [:blocked]
+  expect not stage.signals(early_adder).offers_flight
+  expect stage.release_packet() == full
+  expect stage.events_of_work(early_adder) is [:executed(_)]
+  expect stage.packet == carrying(1, 50)
+}
+
+test "a branch sends a redirect only if it was guessed wrongly" {
+  (right, redirect) = each<(Word, Address?)>((1, 9), (2, none))
+  var stage = Stage { flight: Flight { ..fetched(jeq_r1_r2_to_9), left: 1, right } }
+  expect stage.events_of_work(last_adder) is [:executed(_)]
+  expect stage.packet == Packet { redirect }
+}
+
+test "when both could cross, the packet does" {
+  climbing = Signals { offers_flight: true, has_flight: true, has_packet: false }
+  falling = Signals { offers_flight: false, has_flight: false, has_packet: true }
+  expect arbitrate(climbing, falling) == :packet_falls
+  expect arbitrate(Signals { ..climbing, has_packet: true }, falling) == :flight_rises
+  expect arbitrate(climbing, climbing) == :nothing
 }
