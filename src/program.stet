@@ -61,6 +61,11 @@ pub fn load(bytes: [u8]) -> Program {
   Program { instructions }
 }
 
+// A program that runs off its end halts.
+pub fn Program.instruction_at(self, address: Address) -> Instruction {
+  if address < @instructions.size { @instructions[address] } else { Instruction { opcode: :halt } }
+}
+
 pub fn Program.listing(self) -> Text {
   var listing = ""
   width = "{@instructions.size}".size

@@ -18,6 +18,8 @@ pub type Event =
 
 pub type Stage { pub readonly flight: Flight? = none, pub readonly packet: Packet = Packet {} }
 
+pub fn Stage.empty() -> Stage { Stage {} }
+
 pub fn Stage.accept_flight(edit self, flight: Flight, report: fn(Event)) {
   require @flight is none
 

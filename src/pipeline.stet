@@ -1,0 +1,80 @@
+// The row of stages, with the register file above it. Stage 0 is the bottom one.
+//
+// Each method here is one small move. The moves give the right answers in any order, so the clock
+// in machine.stet only decides how long a program takes.
+
+import ./flight { Binding, Flight, Packet }
+import ./instruction { Address, Instruction, Register, Word, register_count }
+import ./placement { Placement }
+import ./stage { Event, Signals, Stage }
+import ./units { Memory }
+
+pub type Registers = [Word; register_count]
+
+pub type Pipeline {
+  pub readonly placement: Placement,
+  pub readonly stages: List<Stage>,
+  pub readonly registers: Registers,
+}
+
+pub fn Pipeline.new(take placement: Placement) -> Pipeline {
+  stages = List.filled(placement.sites.size, Stage.empty())
+  Pipeline { placement, stages, registers: [0; register_count] }
+}
+
+pub fn Pipeline.top(self) -> Int { @stages.size - 1 }
+
+pub fn Pipeline.signals(self, at: Size) -> Signals { @stages[at].signals(@placement.sites[at]) }
+
+// Puts a newly fetched instruction in the bottom stage.
+pub fn Pipeline.enter(edit self, address: Address, fetched: Instruction, report: fn(Event)) {
+  @stages[0].accept_flight(Flight.new(address, fetched), report)
+}
+
+// Moves the instruction in stage `from` up by one.
+pub fn Pipeline.raise(edit self, from: Size, report: fn(Event)) {
+  require @signals(from).offers_flight
+
+  climber = @stages[from].release_flight()
+  @stages[from + 1].accept_flight(climber, report)
+}
+
+// Moves the top stage's instruction into the register file.
+pub fn Pipeline.retire(edit self) -> Flight {
+  require @signals(@top()).offers_flight
+
+  retired = @stages[@top()].release_flight()
+  if retired.instruction.target is some(register) { @registers[register] = retired.value }
+  retired
+}
+
+// Sends up to two registers, and perhaps the turn, from the register file into the top stage.
+pub fn Pipeline.send(
+  edit self,
+  first: Register?,
+  second: Register?,
+  has_turn: Bool,
+  report: fn(Event),
+) -> Packet {
+  packet = Packet { first: @binding_of(first), second: @binding_of(second), has_turn }
+  @stages[@top()].accept_packet(packet, report)
+  packet
+}
+
+fn Pipeline.binding_of(self, wanted: Register?) -> Binding? {
+  register = try wanted
+  Binding { register, value: @registers[register] }
+}
+
+// Moves the packet in stage `from` down by one.
+pub fn Pipeline.lower(edit self, from: Size, report: fn(Event)) {
+  packet = @stages[from].release_packet()
+  @stages[from - 1].accept_packet(packet, report)
+}
+
+// Takes the packet out of the bottom stage.
+pub fn Pipeline.drain(edit self) -> Packet { @stages[0].release_packet() }
+
+pub fn Pipeline.work(edit self, at: Size, edit memory: Memory, report: fn(Event)) {
+  @stages[at].work(@placement.sites[at], edit memory, report)
+}
