@@ -1,4 +1,6 @@
+import random
 import ./hex
+import ./model { Model, Step }
 
 const gcd: [u8] = embed "../examples/gcd.hex"
 const squares: [u8] = embed "../examples/squares.hex"
@@ -8,24 +10,31 @@ fn placed(text: Str) -> Placement {
   Placement.read(text) else panic("a test's placement is valid")
 }
 
-// Returns the registers that a program leaves.
-fn registers_after(listing: [u8]) -> pipeline.Registers {
+// Returns the registers that a program leaves, or none if it doesn't halt soon.
+fn registers_after(listing: [u8]) -> List<Word>? {
   loaded = program.load(hex.parse(listing))
   var machine = Machine.new(loaded, placed(each("AM", "MA", "A..M..", "..M..A", "MAMA.A.M")))
-  while not machine.is_halted {
+  for _ in 0..1000 {
     machine.tick(_ => {})
+    if machine.is_halted { return copy machine.pipeline.registers[..] }
   }
 
-  machine.pipeline.registers
+  none
 }
 
-expect registers_after("") == [0; 16]
-expect registers_after(gcd)[1] == 21
-expect registers_after(squares)[3] == 2870
-expect registers_after(fibonacci)[3] == 144
+test "the examples give their answers" {
+  expect registers_after(gcd)?.get(1) == 21
+  expect registers_after(squares)?.get(3) == 2870
+  expect registers_after(fibonacci)?.get(3) == 144
+}
 
-// A taken branch skips a store and a halt, which were fetched. Then r2 reads the word back.
-expect registers_after("01100007 31000004 21100000 00000000 20200000 01300001")[1..4] == [7, 0, 1]
+test "an empty program halts" { expect registers_after("") == List.filled(16, Word(0)) }
+
+test "a store and a halt on a wrong path do nothing" {
+  // set r1, 7; jeq r0, r0, 4; store r1, [r0+0]; halt; load r2, [r0+0]; set r3, 1
+  registers = registers_after("01100007 31000004 21100000 00000000 20200000 01300001")
+  expect registers is some([_, 7, 0, 1, ..])
+}
 
 test "a lone halt takes a cycle for each stage, and one to retire" {
   loaded = program.load([])
@@ -35,4 +44,80 @@ test "a lone halt takes a cycle for each stage, and one to retire" {
   }
 
   expect machine.cycle == 5
+}
+
+fn step_of(retired: Flight) -> Step {
+  Step {
+    address: retired.address,
+    operands: [retired.left, retired.right].filter_map(operand => operand.map(word => Int(word))),
+    written: retired.instruction.target.map(_ => Int(retired.value)),
+  }
+}
+
+// If an instruction climbed out of a stage, no packet fell into that stage in the same cycle.
+fn expect_no_passing(before: Pipeline, after: Pipeline) {
+  for at in 0..before.stages.size {
+    was = before.stages[at]
+    now = after.stages[at]
+    if was.flight is not none and now.flight is none and now.packet.redirect is none {
+      expect not was.packet.is_empty() or now.packet.is_empty()
+    }
+  }
+}
+
+// This goes by the placement's text, and not by what the stages were told.
+fn expect_none_past_its_units(after: Pipeline, letters: Str) {
+  for at, holder in after.stages {
+    if holder.flight is some(flight) and not flight.is_executed {
+      expect letters[at..].has(if flight.instruction.opcode is :load | :store { 'M' } else { 'A' })
+    }
+  }
+}
+
+// Runs both until the program halts, or has shown that it loops.
+fn expect_same_as_model(code: [u8], letters: Str) {
+  loaded = program.load(code)
+  var machine = Machine.new(loaded, placed(letters)), plain = Model { code }
+  var retired_count = 0, last_retirement = 0
+  while not plain.is_halted and retired_count < 100 {
+    before = machine.pipeline
+    var retired = List<Step>()
+    machine.tick(event => if event is :retired(flight) { retired.push(step_of(flight)) })
+    expect_no_passing(before, machine.pipeline)
+    expect_none_past_its_units(machine.pipeline, letters)
+
+    for step in retired {
+      expect step == plain.step()
+      retired_count += 1
+      last_retirement = machine.cycle
+    }
+
+    expect machine.pipeline.registers.map(word => Int(word)) == plain.registers
+    expect machine.is_halted == plain.is_halted
+    expect machine.cycle - last_retirement < 10 * letters.size + 10  // It never gets stuck.
+  }
+
+  if plain.is_halted {
+    for cell, word in plain.memory { expect machine.memory[cell] == word }
+    expect machine.memory.count(word => word != 0) == plain.memory.count((_, word) => word != 0)
+  }
+}
+
+test "any program on any placement does what the plain machine does" (seed: u64) {
+  var rng = random.new(seed)
+  for _ in 0..20 {
+    code = model.random_program(edit rng)
+    for _ in 0..3 { expect_same_as_model(code, model.random_placement(edit rng)) }
+  }
+}
+
+test "the examples do what the plain machine does, on every placement of five stages" {
+  letters = [".", "A", "M"]
+  for number in 0..243 {
+    text = [1, 3, 9, 27, 81].map(place => letters[number / place % 3]).join("")
+    if text.has('A') and text.has('M') {
+      expect_same_as_model(hex.parse(gcd), text)
+      expect_same_as_model(hex.parse(fibonacci), text)
+    }
+  }
 }
