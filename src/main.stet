@@ -4,20 +4,29 @@ import cli
 import io
 import system
 import ./hex
+import ./placement { Placement }
 import ./program { Program }
+import ./run { Run }
 
 // Emulates a counterflow pipeline, in which instructions climb while results descend.
+// A placement has a letter for each stage, from the bottom up, as in A..M.A: A is an arithmetic
+// unit, M is a memory unit, and a dot is a plain stage.
 data Options {
-  hex: Bool,  // the program is written in hex, with # before a comment
+  hex: Bool,              // the program is written in hex, with # before a comment
+  max_cycles: Positive?,  // stop a run that hasn't halted after N cycles
   command: Command,
 }
 
+type Positive = Int where it >= 1
+
 type Command =
-  | list(program: cli.FileOrDash)  // print a program's instructions
+  | list(program: cli.FileOrDash)                       // print a program's instructions
+  | run(program: cli.FileOrDash, placement: Placement)  // print the time and the final state
 
 Options is cli.Cli { hex as "-x --hex", command as "COMMAND" }
 
 table Failure | exit_code: u8 {
+  unfinished  | 1
   bad_input   | 2
   lost_output | 3
 }
@@ -39,9 +48,22 @@ fn print(text: Str) {
   }
 }
 
+fn check_halted(is_halted: Bool) {
+  if not is_halted {
+    fail Stopped { failure: :unfinished, message: "a run reached --max-cycles before it halted" }
+  }
+}
+
 fn perform(options: Options) {
   match options.command {
     :list(file) => print(read_program(file, options.hex).listing())
+    :run(file, placement) => {
+      loaded = read_program(file, options.hex)
+      var current = Run.new(loaded, placement, options.max_cycles)
+      current.finish()
+      print(current.summary())
+      check_halted(current.machine.is_halted)
+    }
   }
 }
 

@@ -43,3 +43,39 @@ test "each example's comments say what its bytes do" {
     expect listing.lines().map(line => some(line.words().list().join(" "))) == comments
   }
 }
+
+// set r1, 5; add r1, r1, r1; store r1, [r0+8]; halt
+const tiny = "01100005 10110001 21100008 00000000"
+
+fn lines(text: Str) -> Text { "{text}\n" }
+
+test "run prints the time and the final state" with scenarios {
+  with_tool(() => {
+    expected = lines("""
+      A..M.A halted after 17 cycles
+      instructions: 4 retired, 0 flushed
+      results canceled: 4
+      stalls: 2
+      registers: r1=10
+      memory: [8]=10
+      """)
+    expect run_command("run -x - A..M.A", input: tiny) == CommandResult { stdout: expected }
+    expect run_command("run -x - A..M.A --max-cycles 17", input: tiny).exit_code == 0
+  })
+}
+
+test "a run that's cut short says so" with scenarios {
+  with_tool(() => {
+    ran = run_command("run -x - AM --max-cycles 9", input: "30000000")
+    expect ran.stdout.starts_with("AM was still running after 9 cycles\n")
+    expect ran.stderr == "counterflow: a run reached --max-cycles before it halted\n"
+    expect ran.exit_code == 1
+  })
+}
+
+test "a placement without both kinds of unit is refused" with scenarios {
+  with_tool(() => {
+    ran = run_command("run -x - A.A", input: tiny)
+    expect ran.exit_code == 2 and ran.stderr.contains("at least one A and one M")
+  })
+}

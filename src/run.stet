@@ -1,0 +1,57 @@
+// One run of a program on a placement, with counts of what happened on the way.
+
+import ./machine { Event, Machine }
+import ./placement { Placement }
+import ./program { Program }
+
+pub data Tally {
+  retired: Int = 0,
+  flushed: Int = 0,
+  canceled: Int = 0,  // This includes the results that were replaced.
+  stalls: Int = 0,    // Each instruction adds one for each cycle that it waits at its last unit.
+}
+
+inline fn Tally.count(edit self, event: Event) {
+  match event {
+    :retired(_) => @retired += 1
+    :in_stage(_, :flushed(_)) => @flushed += 1
+    :in_stage(_, :canceled(_) | :replaced(_, _)) => @canceled += 1
+    :in_stage(_, :stalled) => @stalls += 1
+    else => {}
+  }
+}
+
+pub type Run { pub readonly machine: Machine, pub readonly tally: Tally, max_cycles: Int? }
+
+pub fn Run.new(program: Program, take placement: Placement, max_cycles: Int?) -> Run {
+  Run { machine: Machine.new(program, placement), tally: Tally {}, max_cycles }
+}
+
+pub fn Run.is_over(self) -> Bool { @machine.is_halted or @max_cycles == @machine.cycle }
+
+pub fn Run.finish(edit self) {
+  while not @is_over() { @machine.tick(event => @tally.count(event)) }
+}
+
+pub fn Run.summary(self) -> Text {
+  ending = if @machine.is_halted { "halted" } else { "was still running" }
+  lines: List<Text> = [
+    "{@machine.pipeline.placement} {ending} after {@machine.cycle.with_noun("cycle", "cycles")}",
+    "instructions: {@tally.retired} retired, {@tally.flushed} flushed",
+    "results canceled: {@tally.canceled}",
+    "stalls: {@tally.stalls}",
+    "registers: {nonzero_words(@machine.pipeline.registers, number => "r{number}")}",
+    "memory: {nonzero_words(@machine.memory, address => "[{address}]")}",
+  ]
+
+  lines.join("\n") + "\n"
+}
+
+pub fn nonzero_words(words: [u16], name: fn(Int) -> Text) -> Text {
+  var shown = List<Text>()
+  for at, word in words {
+    if word != 0 { shown.push("{name(at)}={word}") }
+  }
+
+  if shown.is_empty() { "all zero" } else { shown.join(" ") }
+}
