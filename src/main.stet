@@ -3,6 +3,7 @@
 import cli
 import io
 import system
+import ./frames
 import ./hex
 import ./placement { Placement }
 import ./program { Program }
@@ -22,6 +23,12 @@ type Positive = Int where it >= 1
 type Command =
   | list(program: cli.FileOrDash)                       // print a program's instructions
   | run(program: cli.FileOrDash, placement: Placement)  // print the time and the final state
+  // draw the pipeline after each cycle
+  | draw(program: cli.FileOrDash, placement: Placement, Window)
+
+data Window {
+  from: Positive = 1,  // start drawing at cycle N
+}
 
 Options is cli.Cli { hex as "-x --hex", command as "COMMAND" }
 
@@ -54,15 +61,34 @@ fn check_halted(is_halted: Bool) {
   }
 }
 
+// Runs to the end, past whatever has been drawn, and prints the outcome.
+fn conclude(edit current: Run) {
+  current.finish()
+  print(current.summary())
+  check_halted(current.machine.is_halted)
+}
+
+fn draw(loaded: Program, edit current: Run, window: Window) {
+  layout = frames.Layout.new(loaded)
+  while not current.is_over() {
+    events = current.step()
+    if current.machine.cycle >= window.from { print(layout.frame(current.machine, events)) }
+  }
+}
+
 fn perform(options: Options) {
   match options.command {
     :list(file) => print(read_program(file, options.hex).listing())
     :run(file, placement) => {
       loaded = read_program(file, options.hex)
       var current = Run.new(loaded, placement, options.max_cycles)
-      current.finish()
-      print(current.summary())
-      check_halted(current.machine.is_halted)
+      conclude(edit current)
+    }
+    :draw(file, placement, window) => {
+      loaded = read_program(file, options.hex)
+      var current = Run.new(loaded, placement, options.max_cycles)
+      draw(loaded, edit current, window)
+      conclude(edit current)
     }
   }
 }

@@ -79,3 +79,19 @@ test "a placement without both kinds of unit is refused" with scenarios {
     expect ran.exit_code == 2 and ran.stderr.contains("at least one A and one M")
   })
 }
+
+fn headings(output: Str) -> List<Text> {
+  output.lines().filter(line => line.starts_with("cycle")).map(line => "{line}")
+}
+
+test "draw prints a frame for each cycle that's asked for, and then the outcome" with scenarios {
+  with_tool(() => {
+    outcome = run_command("run -x - .A.M", input: tiny).stdout
+    whole = run_command("draw -x - .A.M", input: tiny)
+    expect headings(whole.stdout) == List.filled_by(13, at => "cycle {at + 1}")
+    expect whole.stdout.ends_with("\n\n{outcome}") and whole.exit_code == 0
+
+    part = run_command("draw -x - .A.M --from 4 --max-cycles 5", input: tiny)
+    expect headings(part.stdout) == ["cycle 4", "cycle 5"] and part.exit_code == 1
+  })
+}

@@ -29,6 +29,14 @@ pub fn Run.new(program: Program, take placement: Placement, max_cycles: Int?) ->
 
 pub fn Run.is_over(self) -> Bool { @machine.is_halted or @max_cycles == @machine.cycle }
 
+// Runs one cycle, and returns what happened in it.
+pub fn Run.step(edit self) -> List<Event> {
+  var events = List<Event>()
+  @machine.tick(event => events.push(event))
+  for event in events { @tally.count(event) }
+  events
+}
+
 pub fn Run.finish(edit self) {
   while not @is_over() { @machine.tick(event => @tally.count(event)) }
 }
