@@ -2,7 +2,6 @@
 
 import ./flight { Binding, Flight, Packet }
 import ./machine { Event, Machine }
-import ./placement
 import ./program { Program }
 import ./run { nonzero_words }
 import ./stage
@@ -15,7 +14,7 @@ const packet_width = 22
 
 pub fn Layout.new(program: Program) -> Layout {
   Layout {
-    address_width: "{program.instructions.size}".size,
+    address_width: program.address_width(),
     assembly_width: program.instructions.map(listed => listed.assembly().size).max() else 4,
   }
 }
@@ -23,7 +22,7 @@ pub fn Layout.new(program: Program) -> Layout {
 // `events` are those of the cycle that `machine` has just run.
 pub fn Layout.frame(self, machine: Machine, events: [Event]) -> Text {
   pipeline = machine.pipeline
-  number_width = "{pipeline.stages.size}".size
+  labels = pipeline.placement.stage_labels()
 
   var top = List<Text>(), bottom = List<Text>()
   var notes = List.filled(pipeline.stages.size, List<Text>())
@@ -41,10 +40,8 @@ pub fn Layout.frame(self, machine: Machine, events: [Event]) -> Text {
   registers = nonzero_words(pipeline.registers, number => "r{number}")
   add_line(edit frame, "registers ({registers})  {top.join(", ")}")
   for at, holder in reverse pipeline.stages {
-    label =
-      "{"{at + 1}".pad_start(number_width)} {placement.letter(pipeline.placement.sites[at].unit)}"
     climbing = @climbing(holder.flight)
-    add_line(edit frame, "{label}  {climbing} {falling(holder.packet)} {notes[at].join(", ")}")
+    add_line(edit frame, "{labels[at]}  {climbing} {falling(holder.packet)} {notes[at].join(", ")}")
   }
 
   add_line(edit frame, "fetcher  {bottom.join(", ")}")

@@ -3,6 +3,7 @@
 import cli
 import io
 import system
+import ./chart { Chart }
 import ./frames
 import ./hex
 import ./placement { Placement }
@@ -25,6 +26,8 @@ type Command =
   | run(program: cli.FileOrDash, placement: Placement)  // print the time and the final state
   // draw the pipeline after each cycle
   | draw(program: cli.FileOrDash, placement: Placement, Window)
+  // draw the cycles side by side
+  | chart(program: cli.FileOrDash, placement: Placement, Window)
 
 data Window {
   from: Positive = 1,  // start drawing at cycle N
@@ -68,12 +71,24 @@ fn conclude(edit current: Run) {
   check_halted(current.machine.is_halted)
 }
 
-fn draw(loaded: Program, edit current: Run, window: Window) {
+fn draw_frames(loaded: Program, edit current: Run, window: Window) {
   layout = frames.Layout.new(loaded)
   while not current.is_over() {
     events = current.step()
     if current.machine.cycle >= window.from { print(layout.frame(current.machine, events)) }
   }
+}
+
+fn draw_chart(loaded: Program, edit current: Run, window: Window) {
+  var picture = Chart.new(loaded, current.machine.pipeline.placement)
+  print("{chart.legend}\n\n")
+  while not current.is_over() {
+    events = current.step()
+    if current.machine.cycle >= window.from { picture.add(current.machine, events) }
+    if picture.is_full() { print(picture.take_band()) }
+  }
+
+  print(picture.take_band())
 }
 
 fn perform(options: Options) {
@@ -87,7 +102,13 @@ fn perform(options: Options) {
     :draw(file, placement, window) => {
       loaded = read_program(file, options.hex)
       var current = Run.new(loaded, placement, options.max_cycles)
-      draw(loaded, edit current, window)
+      draw_frames(loaded, edit current, window)
+      conclude(edit current)
+    }
+    :chart(file, placement, window) => {
+      loaded = read_program(file, options.hex)
+      var current = Run.new(loaded, placement, options.max_cycles)
+      draw_chart(loaded, edit current, window)
       conclude(edit current)
     }
   }

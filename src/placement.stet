@@ -24,10 +24,16 @@ pub fn Placement.of(units: [Unit?]) -> Placement? {
   Placement { sites }
 }
 
-pub table letter(unit: Unit?) -> Str {
+table letter(unit: Unit?) -> Str {
   some(:arithmetic) => "A"
   some(:memory)     => "M"
   none              => "."
+}
+
+// Returns a label of the same width for each stage, such as "3 M". People count stages from 1.
+pub fn Placement.stage_labels(self) -> List<Text> {
+  width = "{@sites.size}".size
+  List.filled_by(@sites.size, at => "{"{at + 1}".pad_start(width)} {letter(@sites[at].unit)}")
 }
 
 pub Placement is Shown {

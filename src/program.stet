@@ -66,9 +66,12 @@ pub fn Program.instruction_at(self, address: Address) -> Instruction {
   if address < @instructions.size { @instructions[address] } else { Instruction { opcode: :halt } }
 }
 
+// Returns how many digits the highest address has, which is that of the halt past the end.
+pub fn Program.address_width(self) -> Size { "{@instructions.size}".size }
+
 pub fn Program.listing(self) -> Text {
   var listing = ""
-  width = "{@instructions.size}".size
+  width = @address_width()
   for address, listed in @instructions {
     listing.add("{"{address}".pad_start(width)}  {listed.assembly()}\n")
   }
