@@ -4,6 +4,7 @@ import cli
 import io
 import system
 import ./chart { Chart }
+import ./comparison
 import ./frames
 import ./hex
 import ./placement { Placement }
@@ -28,6 +29,9 @@ type Command =
   | draw(program: cli.FileOrDash, placement: Placement, Window)
   // draw the cycles side by side
   | chart(program: cli.FileOrDash, placement: Placement, Window)
+  | compare(program: cli.FileOrDash, placements: Placements)  // time each placement
+
+type Placements = List<Placement> where it.size > 0
 
 data Window {
   from: Positive = 1,  // start drawing at cycle N
@@ -110,6 +114,11 @@ fn perform(options: Options) {
       var current = Run.new(loaded, placement, options.max_cycles)
       draw_chart(loaded, edit current, window)
       conclude(edit current)
+    }
+    :compare(file, placements) => {
+      timings = comparison.compare(read_program(file, options.hex), placements, options.max_cycles)
+      print(comparison.format(timings))
+      check_halted(timings.all(timing => timing.is_halted))
     }
   }
 }
