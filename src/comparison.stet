@@ -25,6 +25,38 @@ pub fn compare(program: Program, placements: [Placement], max_cycles: Int?) -> L
   timings
 }
 
+// `timings` has the fastest arrangements, and then the slowest one.
+pub data Ranking { tried: Int, timings: List<Timing> }
+
+const batch_size = 4096
+
+// Times every arrangement of the stages. There can be millions, so only `top` and the slowest are
+// kept.
+pub fn rank(program: Program, stages: Placement, top: Int, max_cycles: Int?) -> Ranking {
+  require top >= 1
+
+  var remaining = stages.arrangements(), ranking = Ranking { tried: 0, timings: [] }
+  loop {
+    var batch = List<Placement>()
+    while batch.size < batch_size and remaining.next() is some(placement) { batch.push(placement) }
+    if batch.is_empty() { return ranking }
+
+    ranking.tried += batch.size
+    edit kept = ranking.timings
+    kept.append(compare(program, batch, max_cycles))
+    kept.sort_by(timing => timing.slowness())
+    if kept.size - 1 > top { kept.remove_range(top, kept.size - 1) }
+  }
+}
+
+pub fn Ranking.caption(self) -> Text {
+  if @timings.size == @tried {
+    return "These are all {@tried.with_commas()} arrangements.\n"
+  }
+
+  "These are the fastest {@timings.size - 1} of {@tried.with_commas()} arrangements, and the slowest.\n"
+}
+
 const longest_bar = 30
 
 // `timings` has the fastest first.

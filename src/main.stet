@@ -30,11 +30,17 @@ type Command =
   // draw the cycles side by side
   | chart(program: cli.FileOrDash, placement: Placement, Window)
   | compare(program: cli.FileOrDash, placements: Placements)  // time each placement
+  // time every arrangement of a placement's stages
+  | rank(program: cli.FileOrDash, placement: Placement, Shortlist)
 
 type Placements = List<Placement> where it.size > 0
 
 data Window {
   from: Positive = 1,  // start drawing at cycle N
+}
+
+data Shortlist {
+  top: Positive = 10,  // list the N fastest
 }
 
 Options is cli.Cli { hex as "-x --hex", command as "COMMAND" }
@@ -119,6 +125,12 @@ fn perform(options: Options) {
       timings = comparison.compare(read_program(file, options.hex), placements, options.max_cycles)
       print(comparison.format(timings))
       check_halted(timings.all(timing => timing.is_halted))
+    }
+    :rank(file, stages, shortlist) => {
+      loaded = read_program(file, options.hex)
+      ranking = comparison.rank(loaded, stages, shortlist.top, options.max_cycles)
+      print(comparison.format(ranking.timings) + ranking.caption())
+      check_halted(ranking.timings.all(timing => timing.is_halted))
     }
   }
 }

@@ -159,3 +159,17 @@ test "compare keeps the order of a tie, and puts a run that was cut short last" 
     expect ran.exit_code == 1
   })
 }
+
+test "rank lists the fastest arrangements and the slowest" with scenarios {
+  with_tool(() => {
+    write_file("p", fibonacci)
+    every_row = run_command("compare -x p .AM .MA A.M AM. M.A MA.").stdout
+    expect run_command("rank -x p AM. --top {each(5, 6, Int.max_value())}")
+      == CommandResult { stdout: every_row + "These are all 6 arrangements.\n" }
+
+    rows = every_row.lines()
+    caption = "These are the fastest 2 of 6 arrangements, and the slowest."
+    expect run_command("rank -x p AM. --top 2").stdout.lines()
+      == [rows[0], rows[1], rows[2], rows[6], caption]
+  })
+}

@@ -1,7 +1,7 @@
 // Where the units are. A placement is written with a letter for each stage, from the bottom of the
 // pipeline to the top: A is an arithmetic unit, M is a memory unit, and a dot is a plain stage.
 
-must not panic
+must only panic explicitly
 
 import ./instruction { Unit }
 
@@ -34,6 +34,38 @@ table letter(unit: Unit?) -> Str {
 pub fn Placement.stage_labels(self) -> List<Text> {
   width = "{@sites.size}".size
   List.filled_by(@sites.size, at => "{"{at + 1}".pad_start(width)} {letter(@sites[at].unit)}")
+}
+
+// Goes through every different order of a placement's stages, in alphabetical order.
+pub type Arrangements { letters: List<u8>? }
+
+pub fn Placement.arrangements(self) -> Arrangements {
+  Arrangements { letters: @text().bytes.sorted() }
+}
+
+pub Arrangements is Iterator {
+  fn next(edit self) -> Placement? {
+    letters = try @letters.take()
+    current = Placement.read(letters.utf8_lossy()) else panic("any order of the stages is valid")
+    @letters = next_permutation(letters)
+    current
+  }
+}
+
+fn next_permutation(take letters: List<u8>) -> List<u8>? {
+  for pivot in reverse 0..letters.size - 1 {
+    if letters[pivot] < letters[pivot + 1] {
+      smallest_larger = letters.find_last_where(other => other > letters[pivot]) else {
+        panic("the letter after the pivot is larger")
+      }
+
+      letters.swap(pivot, smallest_larger)
+      letters[pivot + 1..].reverse()
+      return letters
+    }
+  }
+
+  none
 }
 
 pub Placement is Shown {
