@@ -23,18 +23,21 @@ pub fn Stage.empty() -> Stage { Stage {} }
 pub fn Stage.accept_flight(edit self, flight: Flight, report: fn(Event)) {
   require @flight is none
 
-  @flight = compare(flight, edit @packet, report)
+  @flight = flight
+  compare(edit @flight, edit @packet, report)
 }
 
 pub fn Stage.accept_packet(edit self, packet: Packet, report: fn(Event)) {
   require @packet.is_empty()
 
   @packet = packet
-  if @flight is some(flight) { @flight = compare(flight, edit @packet, report) }
+  compare(edit @flight, edit @packet, report)
 }
 
 pub fn Stage.release_flight(edit self) -> Flight {
-  @flight.take() else panic("only a stage that has an instruction offers one")
+  released = @flight else panic("only a stage that has an instruction offers one")
+  @flight = none
+  released
 }
 
 pub fn Stage.release_packet(edit self) -> Packet { replace(edit @packet, Packet {}) }
@@ -60,24 +63,23 @@ pub fn Stage.work(edit self, site: Site, edit memory: Memory, report: fn(Event))
   }
 }
 
-// Compares an instruction with a packet that has come to share its stage. Returns what the
-// instruction becomes, or none if the packet says that it should never have been fetched.
-fn compare(flight: Flight, edit packet: Packet, report: fn(Event)) -> Flight? {
+// Compares an instruction with a packet that has come to share its stage. The instruction is
+// dropped if the packet says that it should never have been fetched.
+fn compare(edit occupant: Flight?, edit packet: Packet, report: fn(Event)) {
+  edit flight = occupant else return
   if packet.redirect is not none {
     report(:flushed(flight))
-    return none
+    occupant = none
+    return
   }
 
-  var compared = flight
-  if packet.first is some(binding) { packet.first = exchange(edit compared, binding, report) }
-  if packet.second is some(binding) { packet.second = exchange(edit compared, binding, report) }
-  if packet.has_turn and compared.holds_up_turn() {
+  if packet.first is some(binding) { packet.first = exchange(edit flight, binding, report) }
+  if packet.second is some(binding) { packet.second = exchange(edit flight, binding, report) }
+  if packet.has_turn and flight.holds_up_turn() {
     packet.has_turn = false
-    compared.has_turn = true
+    flight.has_turn = true
     report(:took_turn)
   }
-
-  compared
 }
 
 // Returns what goes on down in the binding's place.
