@@ -5,6 +5,7 @@
 
 import ./flight { Binding, Flight, Packet }
 import ./instruction { Address, Instruction, Register, Word, register_count }
+import ./meeting { flight_after, packet_after }
 import ./placement { Placement }
 import ./stage { Event, Signals, Stage }
 import ./units { Memory }
@@ -15,6 +16,11 @@ pub type Pipeline {
   pub readonly placement: Placement,
   pub readonly stages: List<Stage>,
   pub readonly registers: Registers,
+}
+
+// The stage holds what's left of this instruction and this packet, once they've been compared.
+spec fn has_met(holder: Stage, flight: Flight?, packet: Packet) -> Bool {
+  holder.flight == flight_after(flight, packet) and holder.packet == packet_after(flight, packet)
 }
 
 pub fn Pipeline.new(take placement: Placement) -> Pipeline {
@@ -34,6 +40,11 @@ pub fn Pipeline.enter(edit self, address: Address, fetched: Instruction, report:
 // Moves the instruction in stage `from` up by one.
 pub fn Pipeline.raise(edit self, from: Size, report: fn(Event)) {
   require @signals(from).offers_flight
+  claim has_met(@stages[from + 1], (old @stages)[from].flight, (old @stages)[from + 1].packet)
+  claim @stages[from].flight is none and @stages[from].packet == (old @stages)[from].packet
+  claim every at in 0..@stages.size {
+    at == from or at == from + 1 or @stages[at] == (old @stages)[at]
+  }
 
   climber = @stages[from].release_flight()
   @stages[from + 1].accept_flight(climber, report)
@@ -68,6 +79,12 @@ fn Pipeline.binding_of(self, wanted: Register?) -> Binding? {
 
 // Moves the packet in stage `from` down by one.
 pub fn Pipeline.lower(edit self, from: Size, report: fn(Event)) {
+  claim has_met(@stages[from - 1], (old @stages)[from - 1].flight, (old @stages)[from].packet)
+  claim @stages[from].packet.is_empty() and @stages[from].flight == (old @stages)[from].flight
+  claim every at in 0..@stages.size {
+    at == from or at == from - 1 or @stages[at] == (old @stages)[at]
+  }
+
   packet = @stages[from].release_packet()
   @stages[from - 1].accept_packet(packet, report)
 }

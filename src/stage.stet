@@ -1,6 +1,7 @@
 // One stage of the pipeline. Nothing here can see another stage.
 
 import ./flight { Binding, Flight, Packet }
+import ./meeting { flight_after, is_settled, packet_after }
 import ./placement { Site }
 import ./units { Memory }
 
@@ -17,11 +18,15 @@ pub type Event =
   | executed(Flight)
 
 pub type Stage { pub readonly flight: Flight? = none, pub readonly packet: Packet = Packet {} }
+  // An instruction never shares a stage with a packet that it hasn't been compared with.
+  claim if @flight is some(occupant) { is_settled(occupant, @packet) }
 
 pub fn Stage.empty() -> Stage { Stage {} }
 
 pub fn Stage.accept_flight(edit self, flight: Flight, report: fn(Event)) {
   require @flight is none
+  claim @flight == flight_after(flight, old @packet)
+  claim @packet == packet_after(flight, old @packet)
 
   @flight = flight
   compare(edit @flight, edit @packet, report)
@@ -29,6 +34,8 @@ pub fn Stage.accept_flight(edit self, flight: Flight, report: fn(Event)) {
 
 pub fn Stage.accept_packet(edit self, packet: Packet, report: fn(Event)) {
   require @packet.is_empty()
+  claim @flight == flight_after(old @flight, packet)
+  claim @packet == packet_after(old @flight, packet)
 
   @packet = packet
   compare(edit @flight, edit @packet, report)
@@ -66,6 +73,10 @@ pub fn Stage.work(edit self, site: Site, edit memory: Memory, report: fn(Event))
 // Compares an instruction with a packet that has come to share its stage. The instruction is
 // dropped if the packet says that it should never have been fetched.
 fn compare(edit occupant: Flight?, edit packet: Packet, report: fn(Event)) {
+  claim occupant == flight_after(old occupant, old packet)
+  claim packet == packet_after(old occupant, old packet)
+  claim if occupant is some(compared) { is_settled(compared, packet) }
+
   edit flight = occupant else return
   if packet.redirect is not none {
     report(:flushed(flight))
@@ -86,8 +97,11 @@ fn compare(edit occupant: Flight?, edit packet: Packet, report: fn(Event)) {
 fn exchange(edit flight: Flight, binding: Binding, report: fn(Event)) -> Binding? {
   // This comes first, since an instruction may read the register that it writes.
   if flight.wants(binding.register) {
-    if flight.instruction.left == binding.register { flight.left = binding.value }
-    if flight.instruction.right == binding.register { flight.right = binding.value }
+    if flight.instruction.left == binding.register { flight.left = flight.left else binding.value }
+    if flight.instruction.right == binding.register {
+      flight.right = flight.right else binding.value
+    }
+
     report(:took(binding))
   }
 
@@ -125,6 +139,11 @@ pub type Crossing = nothing | flight_rises | packet_falls
 
 // The packet goes first, so results never wait for instructions, and always drain.
 pub fn arbitrate(below: Signals, above: Signals) -> Crossing {
+  // Nothing moves into a place that's taken, and a boundary is only idle if nothing could cross.
+  claim (result == :packet_falls) == (above.has_packet and not below.has_packet)
+  claim if result == :flight_rises { below.offers_flight and not above.has_flight }
+  claim if below.offers_flight and not above.has_flight { result != :nothing }
+
   if above.has_packet and not below.has_packet {
     :packet_falls
   } else if below.offers_flight and not above.has_flight {
