@@ -6,7 +6,7 @@
 import ./flight { Binding, Flight, Packet }
 import ./instruction { Address, Instruction, Register, Word, register_count }
 import ./meeting { flight_after, packet_after }
-import ./placement { Placement }
+import ./placement { Placement, has_unit_from }
 import ./stage { Event, Signals, Stage }
 import ./units { Memory }
 
@@ -17,6 +17,13 @@ pub type Pipeline {
   pub readonly stages: List<Stage>,
   pub readonly registers: Registers,
 }
+  claim @stages.size == @placement.sites.size
+  // An instruction that hasn't been executed hasn't passed the last unit that can execute it.
+  claim every at, holder in @stages {
+    if holder.flight is some(flight) and not flight.is_executed {
+      flight.instruction.unit() is some(unit) and has_unit_from(@placement.sites, at, unit)
+    }
+  }
 
 // The stage holds what's left of this instruction and this packet, once they've been compared.
 spec fn has_met(holder: Stage, flight: Flight?, packet: Packet) -> Bool {
@@ -53,6 +60,7 @@ pub fn Pipeline.raise(edit self, from: Size, report: fn(Event)) {
 // Moves the top stage's instruction into the register file.
 pub fn Pipeline.retire(edit self) -> Flight {
   require @signals(@top()).offers_flight
+  claim result.is_executed
 
   retired = @stages[@top()].release_flight()
   if retired.instruction.target is some(register) { @registers[register] = retired.value }

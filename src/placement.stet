@@ -12,8 +12,20 @@ pub data Site {
 }
 
 pub type Placement { pub readonly sites: List<Site> }
+  claim has_unit_from(@sites, 0, :arithmetic) and has_unit_from(@sites, 0, :memory)
+  claim every at, site in @sites {
+    site.is_last == (site.unit is some(unit) and not has_unit_from(@sites, at + 1, unit))
+  }
+
+// There's such a unit in stage `from`, or above it.
+pub spec fn has_unit_from(sites: [Site], from: Int, unit: Unit) -> Bool {
+  any at in 0..sites.size { at >= from and sites[at].unit == unit }
+}
 
 pub fn Placement.of(units: [Unit?]) -> Placement? {
+  claim (result is not none) == (units.has(Unit.arithmetic) and units.has(Unit.memory))
+  claim if result is some(placed) { placed.sites.map(site => site.unit) == units }
+
   last_arithmetic = try units.find_last_where(unit => unit == Unit.arithmetic)
   last_memory = try units.find_last_where(unit => unit == Unit.memory)
   sites = List.filled_by(units.size, at => Site {

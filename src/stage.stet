@@ -51,6 +51,14 @@ pub fn Stage.release_packet(edit self) -> Packet { replace(edit @packet, Packet 
 
 // Gives the stage's unit one cycle.
 pub fn Stage.work(edit self, site: Site, edit memory: Memory, report: fn(Event)) {
+  // Only a unit of the right kind executes an instruction, and only once it has its operands.
+  claim if self != old self or memory != old memory {
+    (old @flight) is some(before)
+      and not before.is_executed
+      and before.is_ready()
+      and before.instruction.unit() == site.unit
+  }
+
   edit flight = @flight else return
   if flight.is_executed or flight.instruction.unit() != site.unit { return }
   if not flight.is_ready() {
