@@ -4,13 +4,12 @@
 // in machine.stet only decides how long a program takes.
 
 import ./flight { Binding, Flight, Packet }
-import ./instruction { Address, Instruction, Register, Word, register_count }
+import ./instruction { Address, Instruction, Register, Registers, register_count }
 import ./meeting { flight_after, packet_after }
+import ./operands { is_kept, is_on_wrong_path, is_up_to_date, kept_below, unchanged_above }
 import ./placement { Placement, has_unit_from }
 import ./stage { Event, Signals, Stage }
 import ./units { Memory }
-
-pub type Registers = [Word; register_count]
 
 pub type Pipeline {
   pub readonly placement: Placement,
@@ -23,6 +22,10 @@ pub type Pipeline {
     if holder.flight is some(flight) and not flight.is_executed {
       flight.instruction.unit() is some(unit) and has_unit_from(@placement.sites, at, unit)
     }
+  }
+  // Each operand, and each result, is from the latest earlier instruction that writes its register.
+  claim every at in 0..@stages.size {
+    is_on_wrong_path(@stages, at) or is_up_to_date(@stages, @registers, at)
   }
 
 // The stage holds what's left of this instruction and this packet, once they've been compared.
@@ -42,6 +45,7 @@ pub fn Pipeline.signals(self, at: Size) -> Signals { @stages[at].signals(@placem
 // Puts a newly fetched instruction in the bottom stage.
 pub fn Pipeline.enter(edit self, address: Address, fetched: Instruction, report: fn(Event)) {
   @stages[0].accept_flight(Flight.new(address, fetched), report)
+  proof unchanged_above(old @stages, @stages, @registers, 1)
 }
 
 // Moves the instruction in stage `from` up by one.
@@ -55,6 +59,8 @@ pub fn Pipeline.raise(edit self, from: Size, report: fn(Event)) {
 
   climber = @stages[from].release_flight()
   @stages[from + 1].accept_flight(climber, report)
+  proof unchanged_above(old @stages, @stages, @registers, from + 2)
+  proof kept_below(old @stages, @registers, @stages, @registers, from)
 }
 
 // Moves the top stage's instruction into the register file.
@@ -62,8 +68,16 @@ pub fn Pipeline.retire(edit self) -> Flight {
   require @signals(@top()).offers_flight
   claim result.is_executed
 
-  retired = @stages[@top()].release_flight()
+  top = @top()
+  retired = @stages[top].release_flight()
   if retired.instruction.target is some(register) { @registers[register] = retired.value }
+  prove is_kept(old @stages, old @registers, @stages, @registers, top)
+  proof kept_below(old @stages, old @registers, @stages, @registers, top)
+  prove every at in 0..@stages.size {
+    is_on_wrong_path(@stages, at) == is_on_wrong_path(old @stages, at)
+  }
+
+  prove is_up_to_date(@stages, @registers, top)
   retired
 }
 
@@ -75,8 +89,19 @@ pub fn Pipeline.send(
   has_turn: Bool,
   report: fn(Event),
 ) -> Packet {
+  top = @top()
   packet = Packet { first: @binding_of(first), second: @binding_of(second), has_turn }
-  @stages[@top()].accept_packet(packet, report)
+  @stages[top].accept_packet(packet, report)
+  prove if (old @stages)[top].packet.redirect is none {
+    is_kept(old @stages, @registers, @stages, @registers, top)
+  }
+
+  proof kept_below(old @stages, @registers, @stages, @registers, top)
+  prove every at in 0..@stages.size {
+    is_on_wrong_path(@stages, at) == is_on_wrong_path(old @stages, at)
+  }
+
+  prove is_up_to_date(@stages, @registers, top)
   packet
 }
 
@@ -95,11 +120,19 @@ pub fn Pipeline.lower(edit self, from: Size, report: fn(Event)) {
 
   packet = @stages[from].release_packet()
   @stages[from - 1].accept_packet(packet, report)
+  proof unchanged_above(old @stages, @stages, @registers, from)
+  proof kept_below(old @stages, @registers, @stages, @registers, from - 1)
 }
 
 // Takes the packet out of the bottom stage.
-pub fn Pipeline.drain(edit self) -> Packet { @stages[0].release_packet() }
+pub fn Pipeline.drain(edit self) -> Packet {
+  packet = @stages[0].release_packet()
+  proof unchanged_above(old @stages, @stages, @registers, 0)
+  packet
+}
 
 pub fn Pipeline.work(edit self, at: Size, edit memory: Memory, report: fn(Event)) {
   @stages[at].work(@placement.sites[at], edit memory, report)
+  proof unchanged_above(old @stages, @stages, @registers, at + 1)
+  proof kept_below(old @stages, @registers, @stages, @registers, at)
 }

@@ -1,0 +1,100 @@
+// What it means for every value in the pipeline to be the right one. These are the terms of
+// Pipeline's claim, and the two lemmas that its moves use. None of this runs.
+//
+// Instructions never overtake, so those above a stage are exactly the earlier ones that haven't
+// retired, with the latest of them nearest.
+
+import ./instruction { Register, Registers, Word }
+import ./stage { Stage }
+
+// The value that the nearest writer of `register` gives it, looking up from stage `from`. That's
+// none if the writer hasn't been executed, and the register file's value if there's no writer.
+pub spec fn latest(stages: [Stage], file: Registers, from: Int, register: Register) -> Word? {
+  decreases stages.size - from
+
+  if from < 0 or from >= stages.size { return file[register] }
+  if stages[from].flight is some(writer) and writer.instruction.target == register {
+    return if writer.is_executed { writer.value } else { none }
+  }
+
+  latest(stages, file, from + 1, register)
+}
+
+// A redirect is on its way down, and will flush whatever is in this stage.
+pub spec fn is_on_wrong_path(stages: [Stage], at: Int) -> Bool {
+  any above in 0..stages.size { above > at and stages[above].packet.redirect is not none }
+}
+
+// The operands and the results in this stage all come from the latest writer. A packet has been
+// compared with the instruction beside it, so for the packet that one counts as a writer too.
+pub spec fn is_up_to_date(stages: [Stage], file: Registers, at: Int) -> Bool {
+  require 0 <= at < stages.size
+
+  holder = stages[at]
+  if holder.flight is some(reader) {
+    if not is_latest(stages, file, at + 1, reader.instruction.left, reader.left) { return false }
+    if not is_latest(stages, file, at + 1, reader.instruction.right, reader.right) { return false }
+  }
+
+  is_latest(stages, file, at, holder.packet.first?.register, holder.packet.first?.value)
+    and is_latest(stages, file, at, holder.packet.second?.register, holder.packet.second?.value)
+}
+
+spec fn is_latest(
+  stages: [Stage],
+  file: Registers,
+  from: Int,
+  source: Register?,
+  held: Word?,
+) -> Bool {
+  value = held else return true
+  source is some(register) and latest(stages, file, from, register) == value
+}
+
+// A change below stage `from` makes no difference there or above.
+pub proof fn unchanged_above(before: [Stage], after: [Stage], file: Registers, from: Int) {
+  require before.size == after.size, 0 <= from <= before.size
+  require every at in from..before.size { after[at].flight == before[at].flight }
+  claim every at in from..=before.size {
+    every register: Register {
+      latest(after, file, at, register) == latest(before, file, at, register)
+    }
+  }
+
+  decreases before.size - from
+
+  if from < before.size { unchanged_above(before, after, file, from + 1) }
+}
+
+// If the values that were known at stage `from` are still the latest, so are those known below it.
+pub proof fn kept_below(
+  before: [Stage],
+  old_file: Registers,
+  after: [Stage],
+  file: Registers,
+  from: Int,
+) {
+  require before.size == after.size, 0 <= from <= before.size
+  require every at in 0..from { after[at].flight == before[at].flight }
+  claim if is_kept(before, old_file, after, file, from) {
+    every at in 0..=from { is_kept(before, old_file, after, file, at) }
+  }
+
+  decreases from
+
+  if from > 0 { kept_below(before, old_file, after, file, from - 1) }
+}
+
+pub spec fn is_kept(
+  before: [Stage],
+  old_file: Registers,
+  after: [Stage],
+  file: Registers,
+  at: Int,
+) -> Bool {
+  every register: Register {
+    if latest(before, old_file, at, register) is some(value) {
+      latest(after, file, at, register) == value
+    }
+  }
+}
