@@ -1,5 +1,5 @@
 // What it means for every value in the pipeline to be the right one. These are the terms of
-// Pipeline's claim, and the two lemmas that its moves use. None of this runs.
+// Pipeline's claims, and the two lemmas that its moves use. None of this runs.
 //
 // Instructions never overtake, so those above a stage are exactly the earlier ones that haven't
 // retired, with the latest of them nearest.
@@ -49,6 +49,21 @@ spec fn is_latest(
 ) -> Bool {
   value = held else return true
   source is some(register) and latest(stages, file, from, register) == value
+}
+
+// Every load, store and branch in stage `from` or above it has been executed.
+pub spec fn is_in_order_from(stages: [Stage], from: Int) -> Bool {
+  every at in 0..stages.size {
+    if at >= from and stages[at].flight is some(earlier) { not earlier.holds_up_turn() }
+  }
+}
+
+// Whatever has the turn in this stage is entitled to it.
+pub spec fn is_turn_due(stages: [Stage], at: Int) -> Bool {
+  require 0 <= at < stages.size
+
+  has_turn = stages[at].packet.has_turn or (stages[at].flight is some(flight) and flight.has_turn)
+  not has_turn or (is_in_order_from(stages, at + 1) and not is_on_wrong_path(stages, at))
 }
 
 // A change below stage `from` makes no difference there or above.

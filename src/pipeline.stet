@@ -4,9 +4,12 @@
 // in machine.stet only decides how long a program takes.
 
 import ./flight { Binding, Flight, Packet }
-import ./instruction { Address, Instruction, Register, Registers, register_count }
+import ./instruction { Address, Instruction, Register, Registers, Unit, register_count }
 import ./meeting { flight_after, packet_after }
-import ./operands { is_kept, is_on_wrong_path, is_up_to_date, kept_below, unchanged_above }
+import ./operands {
+  is_in_order_from, is_kept, is_on_wrong_path, is_turn_due, is_up_to_date, kept_below,
+  unchanged_above,
+}
 import ./placement { Placement, has_unit_from }
 import ./stage { Event, Signals, Stage }
 import ./units { Memory }
@@ -27,6 +30,7 @@ pub type Pipeline {
   claim every at in 0..@stages.size {
     is_on_wrong_path(@stages, at) or is_up_to_date(@stages, @registers, at)
   }
+  claim every at in 0..@stages.size { is_turn_due(@stages, at) }
 
 // The stage holds what's left of this instruction and this packet, once they've been compared.
 spec fn has_met(holder: Stage, flight: Flight?, packet: Packet) -> Bool {
@@ -66,7 +70,15 @@ pub fn Pipeline.raise(edit self, from: Size, report: fn(Event)) {
 // Moves the top stage's instruction into the register file.
 pub fn Pipeline.retire(edit self) -> Flight {
   require @signals(@top()).offers_flight
-  claim result.is_executed
+  claim result.is_executed and (old @stages).last()?.flight == result
+  claim every register: Register {
+    @registers[register]
+      == if result.instruction.target == register {
+        result.value
+      } else {
+        (old @registers)[register]
+      }
+  }
 
   top = @top()
   retired = @stages[top].release_flight()
@@ -132,6 +144,12 @@ pub fn Pipeline.drain(edit self) -> Packet {
 }
 
 pub fn Pipeline.work(edit self, at: Size, edit memory: Memory, report: fn(Event)) {
+  // Memory is read and written in program order, and never by an instruction that will be flushed.
+  claim if memory != old memory
+      or (@stages[at] != (old @stages)[at] and @placement.sites[at].unit == Unit.memory) {
+    is_in_order_from(@stages, at + 1) and not is_on_wrong_path(@stages, at)
+  }
+
   @stages[at].work(@placement.sites[at], edit memory, report)
   proof unchanged_above(old @stages, @stages, @registers, at + 1)
   proof kept_below(old @stages, @registers, @stages, @registers, at)
