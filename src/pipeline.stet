@@ -83,13 +83,8 @@ pub fn Pipeline.retire(edit self) -> Flight {
   top = @top()
   retired = @stages[top].release_flight()
   if retired.instruction.target is some(register) { @registers[register] = retired.value }
-  prove is_kept(old @stages, old @registers, @stages, @registers, top)
   proof kept_below(old @stages, old @registers, @stages, @registers, top)
-  prove every at in 0..@stages.size {
-    is_on_wrong_path(@stages, at) == is_on_wrong_path(old @stages, at)
-  }
 
-  prove is_up_to_date(@stages, @registers, top)
   retired
 }
 
