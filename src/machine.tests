@@ -65,11 +65,29 @@ fn expect_no_passing(before: Pipeline, after: Pipeline) {
   }
 }
 
+// Whether an instruction leaves a stage follows from how that stage and the next began the cycle.
+fn expect_local_decisions(before: Pipeline, after: Pipeline, letters: Str) {
+  for at in 0..before.stages.size - 1 {
+    flight = before.stages[at].flight else continue
+    above = before.stages[at + 1]
+    packet_falls = before.stages[at].packet.is_empty() and not above.packet.is_empty()
+    can_wait = flight.cycles_worked == 0 and letters[at + 1..].has(unit_letter(flight))
+    rises = (flight.is_executed or can_wait) and above.flight is none and not packet_falls
+    is_flushed = packet_falls and above.packet.redirect is not none
+    expect after.stages[at].flight?.address
+      == if rises or is_flushed { none } else { flight.address }
+  }
+}
+
+fn unit_letter(flight: Flight) -> u8 {
+  if flight.instruction.opcode is :load | :store { 'M' } else { 'A' }
+}
+
 // This goes by the placement's text, and not by what the stages were told.
 fn expect_none_past_its_units(after: Pipeline, letters: Str) {
   for at, holder in after.stages {
     if holder.flight is some(flight) and not flight.is_executed {
-      expect letters[at..].has(if flight.instruction.opcode is :load | :store { 'M' } else { 'A' })
+      expect letters[at..].has(unit_letter(flight))
     }
   }
 }
@@ -84,6 +102,7 @@ fn expect_same_as_model(code: [u8], letters: Str) {
     var retired = List<Step>()
     machine.tick(event => if event is :retired(flight) { retired.push(step_of(flight)) })
     expect_no_passing(before, machine.pipeline)
+    expect_local_decisions(before, machine.pipeline, letters)
     expect_none_past_its_units(machine.pipeline, letters)
 
     for step in retired {
@@ -119,5 +138,13 @@ test "the examples do what the plain machine does, on every placement of five st
       expect_same_as_model(hex.parse(gcd), text)
       expect_same_as_model(hex.parse(fibonacci), text)
     }
+  }
+}
+
+test "a store behind a slow branch waits to learn that it's on a wrong path" {
+  // set r1, 7; mul r2, r1, r1; mul r2, r2, r2; jne r2, r0, 5; store r1, [r0+0]; halt
+  code = hex.parse("01100007 12210001 12220002 32200005 21100000 00000000")
+  for arrangement in placed("AAM.....").arrangements() {
+    expect_same_as_model(code, arrangement.text())
   }
 }
