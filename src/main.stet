@@ -49,6 +49,7 @@ table Failure | exit_code: u8 {
   unfinished  | 1
   bad_input   | 2
   lost_output | 3
+  reader_left | 141  // This is what a shell reports for a tool that a closed pipe ends.
 }
 
 type Stopped { failure: Failure, message: Text }
@@ -64,7 +65,8 @@ fn read_program(file: cli.FileOrDash, is_hex: Bool) -> Program {
 
 fn print(text: Str) {
   io.write_stdout(text) catch e {
-    fail Stopped { failure: :lost_output, message: "the output is incomplete: {e}" }
+    failure: Failure = if e.reason is :closed { :reader_left } else { :lost_output }
+    fail Stopped { failure, message: "the output is incomplete: {e}" }
   }
 }
 
@@ -138,6 +140,7 @@ fn perform(options: Options) {
 fn main() -> u8 {
   options = cli.read<Options>("counterflow") catch e { return cli.report(e) }
   perform(options) catch e {
+    if e.failure is :reader_left { return e.failure.exit_code }
     return io.report(e.failure.exit_code, "counterflow: {system.unquoted_line(e.message)}")
   }
 

@@ -1,5 +1,5 @@
 // These tests run the real main on a simulated machine.
-import server/scenarios { CommandResult, run_command, write_file }
+import server/scenarios { CommandResult, run_command, start_command, write_file }
 
 fn with_tool(scene: fn()) { scenarios.run(main, autostart: false, scene) }
 
@@ -171,5 +171,14 @@ test "rank lists the fastest arrangements and the slowest" with scenarios {
     caption = "These are the fastest 2 of 6 arrangements, and the slowest."
     expect run_command("rank -x p AM. --top 2").stdout.lines()
       == [rows[0], rows[1], rows[2], rows[6], caption]
+  })
+}
+
+test "a reader that goes away ends the tool with 141" with scenarios {
+  with_tool(() => {
+    write_file("p", tiny)
+    process = start_command("draw -x p AM")
+    process.close_output()
+    expect process.wait_for_exit(1m) == 141
   })
 }

@@ -9,7 +9,9 @@ printf '0  set r1, 5\n1  halt\n' | diff - out
 "$PROGRAM" run - .A.M < program.bin > out
 grep -qx 'registers: r1=5' out
 
-# A drawing of a program that never halts comes out as it's made, and ends when its reader does.
+# A drawing of a program that never halts comes out as it's made, and ends quietly when its
+# reader does.
 printf '\060\000\000\000' > forever.bin
-test "$("$PROGRAM" draw forever.bin AM | head -n 1)" = 'cycle 1'
+test "$("$PROGRAM" draw forever.bin AM 2> err | head -n 1)" = 'cycle 1'
+test ! -s err
 test "$("$PROGRAM" chart forever.bin AM | head -n 500 | wc -l)" -eq 500
