@@ -21,3 +21,21 @@ SPEC.md is a brief, so these were decided here.
    registers and memory as running one instruction at a time would.
 5. Every stage decides from what it and its neighbors hold, and nothing else.
 6. The pictures and the times are those of the run that took place.
+
+## Other rules
+- The finishing time is the cycle in which the halt retires. That halt counts as an instruction, even
+  if the program only ran off its end. An empty program is just that halt.
+- A program has at most 65,535 instructions, so that every address fits in 16 bits. It's checked
+  whole before it runs, so a bad instruction is refused even if it would never be reached.
+- The register file answers the two oldest requests in each packet, from the cycle after the fetch
+  on. It still answers those of an instruction that was flushed, or that got its operand on the way.
+- An instruction stays in its stage while a unit works on it, and then until that stage's packet has
+  room for its result.
+- A branch to itself counts as a branch backward.
+- `stalls` counts a cycle for each instruction that waits at its last unit for an operand or the
+  turn. `canceled` includes the results that were replaced. Both include work on wrong paths.
+- Placements that tie stay in the order given, which for `rank` is alphabetical, with the dot first.
+- The final state lists only the registers and words that aren't zero. After `--max-cycles`, memory
+  may show a store that hasn't retired yet.
+- The exit code is 1 if a run reached `--max-cycles`, 2 for a bad command line or program, 3 if the
+  output couldn't be written, and 141, with no message, if its reader went away.

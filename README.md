@@ -1,2 +1,131 @@
 # counterflow
-An emulator of a counterflow pipeline, in which instructions climb while results descend.
+An emulator of a counterflow pipeline. Instructions climb toward the register file while results
+come down, and the two are compared wherever they meet. It draws both streams cycle by cycle, and
+compares how long a program takes with the arithmetic and memory units in different places.
+
+Build it with `stet build`, which writes tmp/main.
+
+## Using it
+A *placement* has a letter for each stage, from the bottom up. `A` is an arithmetic unit, `M` is a
+memory unit and a dot is a plain stage. It needs at least one `A` and one `M`. A program is a file
+of bytes, or `-` for standard input. With `-x`, the bytes are written in hex, as in examples/.
+
+| Command | What it prints |
+|-|-|
+| `draw PROGRAM PLACEMENT` | the pipeline after each cycle |
+| `chart PROGRAM PLACEMENT` | the cycles side by side |
+| `run PROGRAM PLACEMENT` | only the finishing time, the registers and the memory |
+| `compare PROGRAM PLACEMENT...` | each placement's time, fastest first |
+| `rank PROGRAM PLACEMENT` | the fastest and slowest of all the orders of those stages |
+| `list PROGRAM` | the instructions |
+
+`--from N` starts a drawing at cycle N, and `--max-cycles N` stops a run there. Without it, a
+program that never halts runs until you stop it.
+
+Here the add has just replaced an obsolete r1 with its own value, while the store takes that value
+two stages further down:
+
+    $ tmp/main draw -x examples/tiny.hex .A.M --from 5
+    cycle 5
+      registers (r1=5)  retires 0
+      4 M  │                                        │
+      3 .  ↑ 1 add r1, r1, r1    done r1=10         ↓ r1=10                  replaces r1=5 with 10
+      2 A  │                                        │
+      1 .  ↑ 2 store r1, [r0+8]  needs r0 turn      ↓ r1=10                  takes r1=10
+      fetcher  fetches 2
+    …
+
+This is the whole of the same run:
+
+    $ tmp/main chart -x examples/tiny.hex .A.M
+    ↑ instructions, by address:  3* in a unit   3? stalled   3x flushed
+    ↓ results, by register (0 to f):  t the turn   ! a redirect   - all canceled
+
+    cycle 1                   6                   11
+    4 M ↑             0       1       2*  2*  2*      3
+    3 . ↑         0       1       2       3   3   3
+    2 A ↑     0*      1*      2       3
+    1 . ↑ 0       1       2       3
+
+    4 M ↓             1       01t             t
+    3 . ↓                 1       01              t
+    2 A ↓     1       1       1       01              t
+    1 . ↓         -       1       1       01              t
+
+    .A.M halted after 13 cycles
+    …
+
+The same units can take twice as long in other places:
+
+    $ tmp/main compare -x examples/fibonacci.hex M....A ....AM A..M.A
+    placement  cycles  slower  stalls  flushed  canceled
+    ....AM        227    0.0%      40        4       104  ████████████████
+    A..M.A        249    9.7%      40        4       104  █████████████████
+    M....A        443   95.2%     242        1        61  ██████████████████████████████
+
+    $ tmp/main rank -x examples/fibonacci.hex AAM... --top 3
+    placement  cycles  slower  stalls  flushed  canceled
+    ..MA.A        207    0.0%       2        3        95  ███████████████
+    ..MAA.        207    0.0%       2        3        95  ███████████████
+    .AMA..        207    0.0%       2        3        94  ███████████████
+    MA...A        439  112.1%     238        1        61  ██████████████████████████████
+    These are the fastest 3 of 60 arrangements, and the slowest.
+
+## The machine
+There are 16 registers and 65,536 words of data memory. All have 16 bits and start at zero, and
+arithmetic wraps. An instruction is four bytes: the opcode, the registers x and y in one byte, and
+then either a number n, high byte first, or a register z. So `10 12 0003` is `add r1, r2, r3`.
+Unused fields are zero. Addresses in the program count instructions, and running off its end halts.
+
+| Opcode | Instruction | Effect | Unit | Cycles |
+|-|-|-|-|-|
+| 00 | `halt` | stop | none | |
+| 01 | `set x, n` | x = n | A | 1 |
+| 02 | `addi x, y, n` | x = y + n | A | 1 |
+| 10, 11 | `add`, `sub x, y, z` | x = y + z, or y − z | A | 1 |
+| 12 | `mul x, y, z` | x = y × z | A | 4 |
+| 13, 14, 15 | `band`, `bor`, `bxor x, y, z` | bitwise and, or, exclusive or | A | 1 |
+| 16, 17 | `shl`, `shr x, y, z` | y shifted by z bits, with zeros shifted in | A | 1 |
+| 20 | `load x, [y+n]` | x = memory[y + n] | M | 3 |
+| 21 | `store x, [y+n]` | memory[y + n] = x | M | 3 |
+| 30 | `jump n` | go to n | none | |
+| 31, 32, 33 | `jeq`, `jne`, `jlt x, y, n` | go to n if x = y, x ≠ y, or x < y unsigned | A | 1 |
+
+A stage holds one instruction, and one packet of up to two results. In each cycle:
+1. **Things move,** by one stage, into places that were empty when the cycle began. If an instruction
+   and a packet both want to cross between two stages, only the packet does.
+2. **They're compared** where they land. The instruction copies the operands that it lacks. It
+   cancels any result for the register that it writes, or replaces it if it has been executed.
+3. **The units work** on instructions that have their operands, and add the results to their stage's
+   packet. An instruction that lacks an operand climbs on, but *stalls* at its last unit.
+
+The fetcher asks the register file for each instruction's operands, and they come down like any
+other results. Two more things travel in packets:
+- **A redirect.** The fetcher guesses that only a branch backward is taken. If it's wrong, the branch
+  sends a redirect, which *flushes* each instruction that it meets and then restarts the fetcher.
+- **The turn,** which a load or a store needs as if it were an operand. The register file sends it,
+  and each load, store or branch holds it up until that has been executed.
+
+## What's proved
+These hold for every program and placement, and for any order of the pipeline's moves.
+- **Nothing passes uncompared.** A move takes one instruction or one packet to the next stage, where
+  it's compared with what's there. So the two never share a stage without having been compared.
+- **Each operand comes from the latest earlier writer.** It's the value of the nearest instruction
+  above that writes the register, or the register file's if there's none, and a retiring instruction
+  writes its value there. Only an instruction that a redirect is about to flush is exempt.
+- **No instruction passes its last unit unexecuted.** Only a unit of the right kind executes it, and
+  only once it has its operands.
+- **Memory is used in program order.** A load or a store only runs once every earlier load, store and
+  branch has, and never while a redirect is coming down toward it.
+- No bytes can crash the loader, and a program that it accepts never jumps outside itself.
+
+## What's only tested
+- That the units compute the right values, that the fetcher follows the program, and that the
+  pipeline never gets stuck. Random programs on random placements are compared, an instruction at a
+  time, with a plain machine that shares no code with the emulator.
+- That the clock lets only one thing cross between two stages in a cycle, and decides that from those
+  two stages alone. The same tests check each cycle.
+- The pictures, the counts, the ranking and the reading of hex.
+
+That nothing moves into a full place, or leaves a stage that isn't offering it, is checked on every
+move.
