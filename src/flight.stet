@@ -44,6 +44,8 @@ pub fn Flight.new(address: Address, instruction: Instruction) -> Flight {
 }
 
 pub fn Flight.wants(self, register: Register) -> Bool {
+  claim result == [(@instruction.left, @left), (@instruction.right, @right)].has((register, none))
+
   (@instruction.left == register and @left is none)
     or (@instruction.right == register and @right is none)
 }
@@ -53,10 +55,16 @@ pub fn Flight.needs_turn(self) -> Bool { @instruction.unit() == Unit.memory }
 
 // A branch can be executed without the turn, but doesn't let it past until then.
 pub fn Flight.holds_up_turn(self) -> Bool {
+  claim result == (not @is_executed and @instruction.opcode is :load | :store | :jeq | :jne | :jlt)
+
   not @is_executed and (@needs_turn() or @instruction.opcode.form is :branch)
 }
 
 pub fn Flight.is_ready(self) -> Bool {
+  claim if result {
+    every register: Register { not @wants(register) }
+  }
+
   (@instruction.left is none or @left is not none)
     and (@instruction.right is none or @right is not none)
     and (@has_turn or not @needs_turn())

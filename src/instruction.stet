@@ -90,7 +90,12 @@ pub fn decode(bytes: [u8]) -> Instruction {
   }
 }
 
-pub fn Instruction.unit(self) -> Unit? { @opcode.form.unit }
+pub fn Instruction.unit(self) -> Unit? {
+  claim (result == Unit.memory) == (@opcode is :load | :store)
+  claim (result is none) == (@opcode is :halt | :jump)
+
+  @opcode.form.unit
+}
 
 // Returns the address that a jump or a branch names.
 pub fn Instruction.destination(self) -> Address? {
