@@ -29,6 +29,10 @@ SPEC.md is a brief, so these were decided here.
   whole before it runs, so a bad instruction is refused even if it would never be reached.
 - The register file answers the two oldest requests in each packet, from the cycle after the fetch
   on. It still answers those of an instruction that was flushed, or that got its operand on the way.
+- An instruction asks for y before z, but a branch for x before y, and a store for y before x.
+- A register that's already in the queue of requests isn't added again, and keeps its place. Nor is
+  the turn, which goes with the next packet. That saves time: examples/squares.hex on `....AM` takes
+  257 cycles, and would take 278 if every request were answered.
 - An instruction stays in its stage while a unit works on it, and then until that stage's packet has
   room for its result.
 - A branch to itself counts as a branch backward.

@@ -100,9 +100,11 @@ A stage holds one instruction, and one packet of up to two results. In each cycl
    packet. An instruction that lacks an operand climbs on, but *stalls* at its last unit.
 
 The fetcher asks the register file for each instruction's operands, and they come down like any
-other results. Two more things travel in packets:
-- **A redirect.** The fetcher guesses that only a branch backward is taken. If it's wrong, the branch
-  sends a redirect, which *flushes* each instruction that it meets and then restarts the fetcher.
+other results. The requests wait in a queue, which never holds a register twice, since one answer
+passes every instruction. Each packet answers the two oldest. Two more things travel in packets:
+- **A redirect.** The fetcher guesses that only a branch backward, or to itself, is taken. If it's
+  wrong, the branch sends a redirect, which *flushes* each instruction that it meets and then
+  restarts the fetcher.
 - **The turn,** which a load or a store needs as if it were an operand. The register file sends it,
   and each load, store or branch holds it up until that has been executed.
 

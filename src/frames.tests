@@ -1,6 +1,9 @@
+import random
 import ./hex
+import ./model
 import ./placement { Placement }
 import ./run { Run }
+import ./timed { Climber, Timed }
 
 fn frame_at(cycle: Int, listing: Str, letters: Str) -> Text {
   loaded = program.load(hex.parse(listing))
@@ -44,4 +47,54 @@ test "a wrong guess is seen to flush the instruction behind the branch" {
       fetcher  fetches 1
     """
   expect frame_at(4, skip, "MA").ends_with("fetcher  starts again from 2")
+}
+
+fn state_of(climber: Climber) -> Text {
+  if climber.is_done {
+    return "done" + (climber.target.map(register => " r{register}={climber.value}") else "")
+  }
+
+  cycles = climber.cycles()
+  if climber.worked > 0 { return "working {min(climber.worked, cycles)}/{cycles}" }
+  if climber.lacks().is_empty() { "ready" } else { "needs {climber.lacks().join(" ")}" }
+}
+
+fn expected_frame(loaded: Program, slow: Timed, cycle: Int) -> Text {
+  set = List.filled_by(16, register => register).filter(register => slow.registers[register] != 0)
+  registers = set.map(register => "r{register}={slow.registers[register]}").join(" ")
+  var frame = "cycle {cycle}\n"
+  frame.add("registers ({if set.is_empty() { "all zero" } else { registers }}) {slow.file_note}\n")
+  for at, place in reverse slow.places {
+    climbing = place.climber.map(climber => {
+      assembly = loaded.instruction_at(u16(climber.address)).assembly()
+      "↑ {climber.address} {assembly} {state_of(climber)}"
+    })
+
+    falling = if place.bundle.words().is_empty() { "│" } else { "↓ {place.bundle.words()}" }
+    frame.add(
+      "{at + 1} {Char(place.letter)} {climbing else "│"} {falling} {place.notes.join(", ")}\n"
+    )
+  }
+
+  frame + "fetcher {slow.fetcher_note}"
+}
+
+fn without_padding(frame: Str) -> List<Text> {
+  frame.trim_end().lines().map(line => line.words().list().join(" "))
+}
+
+test "each frame says what the timed model did in that cycle" (seed: u64) {
+  var rng = random.new(seed)
+  code = model.random_program(edit rng)
+  letters = model.random_placement(edit rng)
+  loaded = program.load(code)
+  layout = Layout.new(loaded)
+  var current = Run.new(loaded, Placement.read(letters) else panic("it's valid"), 150)
+  var slow = Timed.new(code, letters)
+  while not current.is_over() {
+    events = current.step()
+    slow.tick()
+    expect without_padding(layout.frame(current.machine, events))
+      == without_padding(expected_frame(loaded, slow, current.machine.cycle))
+  }
 }

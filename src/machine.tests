@@ -46,6 +46,80 @@ test "a lone halt takes a cycle for each stage, and one to retire" {
   expect machine.cycle == 5
 }
 
+// Returns the events of each cycle of a short run.
+fn events_of(listing: [u8], letters: Str, cycles: Int) -> List<List<Event>> {
+  loaded = program.load(hex.parse(listing))
+  var machine = Machine.new(loaded, placed(letters)), all = List<List<Event>>()
+  while not machine.is_halted and machine.cycle < cycles {
+    var events = List<Event>()
+    machine.tick(event => events.push(event))
+    all.push(events)
+  }
+
+  all
+}
+
+test "a unit takes the cycles that README.md gives for each opcode" {
+  (code, cycles) = each(
+    ("01", 1),
+    ("02", 1),
+    ("10", 1),
+    ("11", 1),
+    ("12", 4),
+    ("13", 1),
+    ("14", 1),
+    ("15", 1),
+    ("16", 1),
+    ("17", 1),
+    ("20", 3),
+    ("21", 3),
+    ("31", 1),
+    ("32", 1),
+    ("33", 1),
+  )
+
+  // It rises twice, meets its operands in the top stage, and is worked on from that cycle.
+  events = events_of("{code}000001", if code is "20" | "21" { "AM" } else { "MA" }, 20)
+  started = events.find_where(cycle => cycle.any(event => event is :in_stage(1, _)))
+  executed = events.find_where(cycle => cycle.any(event => event is :in_stage(1, :executed(_))))
+  expect started == 1 and executed == cycles
+}
+
+test "the fetcher guesses that a branch is taken if it goes backward or to itself" {
+  (destination, guess) = each((0, 0), (1, 1), (2, 2), (3, 2))
+  listing = "01100005 {each("31", "32", "33")}00000{destination} 00000000"
+  fetches =
+    events_of(listing, "M.....A", 5).flat_map(events => events.filter(e => e is :fetched(_)))
+  expect fetches == [:fetched(0), :fetched(1), :fetched(u16(guess))]
+}
+
+// Returns the registers in each packet that the register file sends.
+fn answers(listing: [u8], letters: Str) -> List<List<Register>> {
+  events_of(listing, letters, 100).flat_map(events => events.filter_map(event => {
+    :sent(packet) = event else return none
+    [packet.first, packet.second].filter_map(slot => slot?.register)
+  }))
+}
+
+// In these two, the first add waits for room in the top stage, so the requests back up.
+test "the register file answers the two oldest requests" {
+  // set r15, 1; add r14, r1, r2; add r14, r4, r3; store r5, [r6+0]
+  expect answers("01f00001 10e10002 10e40003 21560000", ".MA") == [[1, 2], [4, 3], [6, 5]]
+}
+
+test "a register is never in the queue of requests twice" {
+  // set r15, 1; add r14, r1, r2; add r14, r3, r4; add r14, r3, r5
+  expect answers("01f00001 10e10002 10e30004 10e30005", ".MA") == [[1, 2], [3, 4], [5]]
+  expect events_of(squares, "....AM", 1000).size == 257
+}
+
+test "a request is still answered after a redirect has reached the fetcher" {
+  // set r15, 1; jeq r0, r0, 4; add r14, r1, r2; add r14, r3, r4
+  events = events_of("01f00001 31000004 10e10002 10e30004", ".MA", 9)
+  expect events[7].has(:redirected(4))
+  expect events[8].any(event => event is :sent(packet) and packet.first?.register == 3)
+}
+
 fn step_of(retired: Flight) -> Step {
   Step {
     address: retired.address,

@@ -24,7 +24,14 @@ pub data Bundle {
   redirect: Int? = none,
 }
 
-pub data Place { letter: u8, climber: Climber? = none, bundle: Bundle = Bundle {} }
+pub data Place {
+  letter: u8,
+  climber: Climber? = none,
+  bundle: Bundle = Bundle {},
+  // These say what happened here in the last cycle, in the words of `draw`.
+  notes: List<Text> = [],
+  is_unit_busy: Bool = false,
+}
 
 pub data Counts { retired: Int = 0, flushed: Int = 0, canceled: Int = 0, stalls: Int = 0 }
 
@@ -38,10 +45,19 @@ pub data Timed {
   next: Int? = 0,
   counts: Counts = Counts {},
   is_halted: Bool = false,
+  file_note: Text = "",
+  fetcher_note: Text = "",
 }
 
 pub fn Timed.new(code: [u8], letters: Str) -> Timed {
   Timed { places: letters.bytes.map(letter => Place { letter }), units: Model { code } }
+}
+
+pub fn Bundle.words(self) -> Text {
+  var words = @results.filter_map(slot => slot.map(((register, value)) => "r{register}={value}"))
+  if @has_turn { words.push("turn") }
+  if @redirect is some(address) { words.push("goto {address}") }
+  words.join(" ")
 }
 
 table needs(opcode: Int) -> (u8, Int) {
@@ -51,6 +67,19 @@ table needs(opcode: Int) -> (u8, Int) {
 }
 
 fn Climber.letter(self) -> u8 { needs(@opcode).0 }
+
+pub fn Climber.cycles(self) -> Int { needs(@opcode).1 }
+
+// Returns the names of what it has yet to collect.
+pub fn Climber.lacks(self) -> List<Text> {
+  var names = List<Text>()
+  for register in @sources {
+    if not @operands.has(register) { names.push_unique("r{register}") }
+  }
+
+  if @letter() == 'M' and not @has_turn { names.push("turn") }
+  names
+}
 
 fn Climber.is_branch(self) -> Bool { @opcode is 0x31..=0x33 }
 
@@ -104,7 +133,11 @@ pub fn Timed.tick(edit self) {
 
   // These are what cross each boundary.
   var bundles = List.filled(size + 1, Bundle {}), climbers = List<Climber?>.filled(size + 1, none)
+  @file_note = ""
+  @fetcher_note = ""
   for at, edit place in @places {
+    place.notes.clear()
+    place.is_unit_busy = false
     if falls[at] { bundles[at] = replace(edit place.bundle, Bundle {}) }
     if rises[at + 1] { climbers[at + 1] = place.climber.take() }
   }
@@ -112,7 +145,10 @@ pub fn Timed.tick(edit self) {
   if falls[size] { bundles[size] = @answer() }
   if climbers[size] is some(climber) { @retire(climber) }
   if rises[0] { climbers[0] = @fetch() }
-  if bundles[0].redirect is some(address) { @next = address }
+  if bundles[0].redirect is some(address) {
+    @next = address
+    @fetcher_note = "starts again from {address}"
+  }
 
   for at, edit place in @places {
     if falls[at + 1] { place.bundle = bundles[at + 1] }
@@ -131,6 +167,7 @@ fn Timed.answer(edit self) -> Bundle {
   }
 
   @is_turn_requested = false
+  @file_note = "sends {bundle.words()}"
   bundle
 }
 
@@ -138,6 +175,7 @@ fn Timed.retire(edit self, climber: Climber) {
   if climber.target is some(register) { @registers[register] = climber.value }
   @is_halted = climber.opcode == 0x00
   @counts.retired += 1
+  @file_note = "retires {climber.address}"
 }
 
 fn Timed.fetch(edit self) -> Climber {
@@ -145,12 +183,14 @@ fn Timed.fetch(edit self) -> Climber {
   for register in climber.sources { @requests.push_unique(register) }
   if climber.letter() == 'M' { @is_turn_requested = true }
   @next = climber.guess()
+  @fetcher_note = "fetches {climber.address}"
   climber
 }
 
 fn Place.compare(edit self, edit counts: Counts) {
   edit climber = @climber else return
   if @bundle.redirect is not none {
+    @notes.push("flushes {climber.address}")
     @climber = none
     counts.flushed += 1
     return
@@ -158,8 +198,20 @@ fn Place.compare(edit self, edit counts: Counts) {
 
   for edit slot in @bundle.results {
     (register, value) = slot else continue
-    if climber.sources.has(register) { _ = climber.operands.get_or_insert(register, value) }
+    if climber.sources.has(register) and not climber.operands.has(register) {
+      climber.operands[register] = value
+      @notes.push("takes r{register}={value}")
+    }
+
     if climber.target == register {
+      obsolete = "r{register}={value}"
+      @notes.push(
+        if climber.is_done {
+          "replaces {obsolete} with {climber.value}"
+        } else {
+          "cancels {obsolete}"
+        }
+      )
       slot = if climber.is_done { (register, climber.value) } else { none }
       counts.canceled += 1
     }
@@ -168,6 +220,7 @@ fn Place.compare(edit self, edit counts: Counts) {
   if @bundle.has_turn and not climber.is_done and (climber.letter() == 'M' or climber.is_branch()) {
     climber.has_turn = true
     @bundle.has_turn = false
+    @notes.push("takes the turn")
   }
 }
 
@@ -175,19 +228,27 @@ fn Timed.work(edit self, at: Int) {
   is_last = @is_last_unit(at, @places[at].letter)
   edit place = @places[at]
   edit climber = place.climber else return
-  (letter, cycles) = needs(climber.opcode)
-  if climber.is_done or place.letter != letter { return }
+  if climber.is_done or place.letter != climber.letter() { return }
+  if not climber.lacks().is_empty() {
+    if is_last {
+      @counts.stalls += 1
+      place.notes.push("stalls")
+    }
 
-  has_operands = climber.sources.all(register => climber.operands.has(register))
-  if not has_operands or (letter == 'M' and not climber.has_turn) {
-    if is_last { @counts.stalls += 1 }
     return
   }
 
+  place.is_unit_busy = true
   climber.worked += 1
-  room = place.bundle.results.find_where(slot => slot is none)
-  if climber.worked < cycles or (climber.target is not none and room is none) { return }
+  if climber.worked < climber.cycles() { return }
 
+  room = place.bundle.results.find_where(slot => slot is none)
+  if climber.target is not none and room is none {
+    place.notes.push("waits for room")
+    return
+  }
+
+  place.notes.push("executes")
   for register, value in climber.operands { @units.registers[register] = value }
   @units.next = climber.address
   climber.value = @units.step().written else 0
