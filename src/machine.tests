@@ -1,4 +1,5 @@
 import random
+import ./flight { Binding }
 import ./hex
 import ./model { Model, Step }
 
@@ -153,6 +154,28 @@ fn expect_local_decisions(before: Pipeline, after: Pipeline, letters: Str) {
   }
 }
 
+// So does whether a packet leaves: it falls just if the stage below began the cycle without one.
+// All that can change it there is the instruction that it lands beside.
+fn expect_local_packets(before: Pipeline, after: Pipeline) {
+  for at, now in after.stages {
+    was = before.stages[at].packet
+    stays = at > 0 and not before.stages[at - 1].packet.is_empty()
+    expected = if not was.is_empty() {
+      if stays { was } else { Packet {} }
+    } else {
+      before.stages.get(at + 1)?.packet else continue  // The top stage's is the register file's.
+    }
+
+    target = now.flight?.instruction.target
+    expect results_except(now.packet, target) == results_except(expected, target)
+    if now.flight is none { expect now.packet == expected }
+  }
+}
+
+fn results_except(packet: Packet, target: Register?) -> List<Binding?> {
+  [packet.first, packet.second].map(slot => if slot?.register == target { none } else { slot })
+}
+
 fn unit_letter(flight: Flight) -> u8 {
   if flight.instruction.opcode is :load | :store { 'M' } else { 'A' }
 }
@@ -177,6 +200,7 @@ fn expect_same_as_model(code: [u8], letters: Str) {
     machine.tick(event => if event is :retired(flight) { retired.push(step_of(flight)) })
     expect_no_passing(before, machine.pipeline)
     expect_local_decisions(before, machine.pipeline, letters)
+    expect_local_packets(before, machine.pipeline)
     expect_none_past_its_units(machine.pipeline, letters)
 
     for step in retired {

@@ -66,36 +66,58 @@ pub fn Model.step(edit self) -> Step {
 
 fn pick(edit rng: random.Rng, choices: [Int]) -> Int { choices[rng.below(choices.size)] }
 
+// Returns an opcode, the byte with x and y, and n.
+fn random_instruction(edit rng: random.Rng, registers: Int, destination: Int) -> (Int, Int, Int) {
+  x = rng.below(registers)
+  y = rng.below(registers)
+  number = pick(edit rng, [0, 1, 2, 3, 15, 16, 0x8000, 0xffff, rng.below(65536)])
+  match rng.below(40) {
+    0..=5 => (0x01, 16 * x, number)
+    6..=11 => (0x02, 16 * x + y, number)
+    12..=21 => (0x10 + rng.below(8), 16 * x + y, rng.below(registers))
+    22..=31 => (0x20 + rng.below(2), 16 * x + pick(edit rng, [y, 15]), rng.below(2))
+    32..=37 => (0x31 + rng.below(3), 16 * x + y, destination)
+    38 => (0x30, 0, destination)
+    else => (0x00, 0, 0)
+  }
+}
+
+fn encode(instructions: [(Int, Int, Int)]) -> List<u8> {
+  instructions.flat_map(((opcode, xy, n)) => [u8(opcode), u8(xy), u8(n / 256), u8(n % 256)])
+}
+
 // The programs use few registers and few words of memory, so that instructions often conflict.
 pub fn random_program(edit rng: random.Rng) -> List<u8> {
   size = 1 + rng.below(40)
   registers = pick(edit rng, [2, 3, 5, 16])
-  var code = List<u8>()
+  var instructions = List<(Int, Int, Int)>()
   for address in 0..size {
-    x = rng.below(registers)
-    y = rng.below(registers)
-    number = pick(edit rng, [0, 1, 2, 3, 15, 16, 0x8000, 0xffff, rng.below(65536)])
     forward = min(address + 1 + rng.below(5), size)
     destination = if rng.below(4) == 0 { rng.below(size + 1) } else { forward }
-    (opcode, xy, n) = match rng.below(40) {
-      0..=5 => (0x01, 16 * x, number)
-      6..=11 => (0x02, 16 * x + y, number)
-      12..=21 => (0x10 + rng.below(8), 16 * x + y, rng.below(registers))
-      22..=31 => (0x20 + rng.below(2), 16 * x + pick(edit rng, [y, 15]), rng.below(2))
-      32..=37 => (0x31 + rng.below(3), 16 * x + y, destination)
-      38 => (0x30, 0, destination)
-      else => (0x00, 0, 0)
-    }
-
-    code.extend([u8(opcode), u8(xy), u8(n / 256), u8(n % 256)])
+    instructions.push(random_instruction(edit rng, registers, destination))
   }
 
-  code
+  encode(instructions)
 }
 
-pub fn random_placement(edit rng: random.Rng) -> Text {
+// This one goes `laps` times through a body that only branches forward, and then halts.
+pub fn random_loop(edit rng: random.Rng, laps: Int) -> List<u8> {
+  end = 10 + rng.below(40)
+  registers = pick(edit rng, [2, 3, 5, 14])
+  var instructions: List<(Int, Int, Int)> = [(0x01, 0xe0, laps)]  // set r14, laps
+  while instructions.size < end {
+    forward = min(instructions.size + 1 + rng.below(5), end)
+    next = random_instruction(edit rng, registers, forward)
+    if next.0 != 0x00 { instructions.push(next) }
+  }
+
+  // addi r14, r14, -1; jne r14, r15, 1
+  encode(instructions + [(0x02, 0xee, 0xffff), (0x32, 0xef, 1)])
+}
+
+pub fn random_placement(edit rng: random.Rng, max_stages: Int = 12) -> Text {
   var letters: List<Str> = ["A", "M"]
-  for _ in 0..rng.below(11) { letters.push(["A", "M", ".", "."][rng.below(4)]) }
+  for _ in 0..rng.below(max_stages - 1) { letters.push(["A", "M", ".", "."][rng.below(4)]) }
   rng.shuffle(edit letters)
   letters.join("")
 }

@@ -1,7 +1,7 @@
 import random
 import ./flight { Packet }
 import ./hex
-import ./model
+import ./model { Model }
 import ./timed { Bundle, Counts, Timed }
 
 const examples = embed "../examples/"
@@ -62,5 +62,46 @@ test "any program on any placement keeps time with the timed model" (seed: u64) 
 test "the examples keep time with the timed model" {
   for (_, text) in examples {
     expect_same_timing(hex.parse(text), each("AM", "MA", "....AM", "M....A", "AMA.MA.."), 1000)
+  }
+}
+
+test "a deep pipeline keeps time with the timed model" (seed: u64) {
+  var rng = random.new(seed)
+  expect_same_timing(model.random_loop(edit rng, 5), model.random_placement(edit rng, 40), 400)
+}
+
+// The program halts, and no instruction waits to retire for more than ten cycles a stage.
+fn expect_same_ending(code: [u8], letters: Str) {
+  var plain = Model { code }, count = 0
+  while not plain.is_halted {
+    _ = plain.step()
+    count += 1
+    expect count < 100_000
+  }
+
+  loaded = program.load(code)
+  var current = Run.new(loaded, placed(letters), count * (10 * letters.size + 10))
+  current.finish()
+  expect current.machine.is_halted and current.tally.retired == count
+  expect current.machine.pipeline.registers.map(word => Int(word)) == plain.registers
+  for cell, word in plain.memory { expect current.machine.memory[cell] == word }
+}
+
+test "a long run on a deep pipeline finishes with the plain machine's answer" (seed: u64) {
+  var rng = random.new(seed)
+  expect_same_ending(model.random_loop(edit rng, 50), model.random_placement(edit rng, 40))
+}
+
+// A redirect only falls into a stage that has no packet, and the wrong path below it keeps making
+// packets. If that could fill each gap as it opened, the run would go on forever.
+test "a wrong path that loops can't keep its redirect from the fetcher" {
+  // set r1, 1; mul r1, r1, r1; add r2, r1, r1; add r1, r1, r2; jne r1, r1, 1
+  choices = ["01100001", "12110001", "10210001", "10110002", "32110001"]
+  body = "{each(choices)} {each(choices)} {each(choices)}"
+
+  // jeq r0, r0, 6; set r1, 1; the body; jump 1
+  code = hex.parse("31000006 01100001 {body} 30000001")
+  for letters in ["AAAAAAAAAAAM", "MAAAAAAAAAAA", "A.A.A.A.A.AM", "AAA........AM", "M......AAAAA"] {
+    expect_same_ending(code, letters)
   }
 }
