@@ -62,12 +62,29 @@ pub data Instruction {
   left: Register? = none,
   right: Register? = none,
   number: Word = 0,
-}
+} where (target is none) == (opcode is :halt | :store | :jump | :jeq | :jne | :jlt)
 
 pub type Malformed = unknown_opcode | unused_field | no_such_register
 
+// The instruction has the opcode and the fields that README.md gives these four bytes.
+pub spec fn is_read_from(decoded: Instruction, bytes: [u8]) -> Bool {
+  [code, registers, high, low] = bytes else return false
+  (x, y, n) = (registers / 16, registers % 16, 256 * high + low)
+  (target, left, right) = (decoded.target, decoded.left, decoded.right)
+  if decoded.opcode.code != code { return false }
+  match code {
+    0x00 | 0x30 => target is none and left is none and right is none and decoded.number == n
+    0x01 => target == x and left is none and right is none and decoded.number == n
+    0x02 | 0x20 => target == x and left == y and right is none and decoded.number == n
+    0x21 => target is none and left == y and right == x and decoded.number == n
+    0x31..=0x33 => target is none and left == x and right == y and decoded.number == n
+    else => target == x and left == y and right is some(z) and z == n
+  }
+}
+
 pub fn decode(bytes: [u8]) -> Instruction {
   require bytes.size == instruction_size
+  claim if succeeds { is_read_from(result, bytes) }
 
   opcode =
     Opcode.all.first_where(known => known.code == bytes[0]) else fail Malformed.unknown_opcode

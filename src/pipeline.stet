@@ -11,7 +11,7 @@ import ./operands {
   unchanged_above,
 }
 import ./placement { Placement, has_unit_from }
-import ./stage { Event, Signals, Stage }
+import ./stage { Event, Signals, Stage, has_worked }
 import ./units { Memory }
 
 pub type Pipeline {
@@ -144,6 +144,9 @@ pub fn Pipeline.work(edit self, at: Size, edit memory: Memory, report: fn(Event)
       or (@stages[at] != (old @stages)[at] and @placement.sites[at].unit == Unit.memory) {
     is_in_order_from(@stages, at + 1) and not is_on_wrong_path(@stages, at)
   }
+
+  claim has_worked((old @stages)[at], old memory, @placement.sites[at], @stages[at], memory)
+  claim every other in 0..@stages.size { other == at or @stages[other] == (old @stages)[other] }
 
   @stages[at].work(@placement.sites[at], edit memory, report)
   proof unchanged_above(old @stages, @stages, @registers, at + 1)

@@ -2,7 +2,7 @@
 
 must not panic
 
-import ./instruction { Address, Instruction, Malformed, decode, instruction_size }
+import ./instruction { Address, Instruction, Malformed, decode, instruction_size, is_read_from }
 
 // The address just past the last instruction has to fit in 16 bits too.
 const max_instructions = 65535
@@ -36,6 +36,13 @@ pub Invalid is Shown {
 }
 
 pub fn load(bytes: [u8]) -> Program {
+  claim never panics
+  claim if succeeds {
+    bytes.size == 4 * result.instructions.size and every at, loaded in result.instructions {
+      is_read_from(loaded, bytes[4 * at..4 * at + 4])
+    }
+  }
+
   // A jump lands on an instruction, or just past the last one.
   claim if succeeds {
     every loaded in result.instructions {

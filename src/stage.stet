@@ -3,7 +3,8 @@
 import ./flight { Binding, Flight, Packet }
 import ./meeting { flight_after, is_settled, packet_after }
 import ./placement { Site }
-import ./units { Memory }
+import ./plain { cycles_of }
+import ./units { Memory, is_execution }
 
 // What a stage has just done, for the pictures and the counts.
 pub type Event =
@@ -49,6 +50,42 @@ pub fn Stage.release_flight(edit self) -> Flight {
 
 pub fn Stage.release_packet(edit self) -> Packet { replace(edit @packet, Packet {}) }
 
+pub spec fn can_work(holder: Stage, site: Site) -> Bool {
+  holder.flight is some(flight)
+    and not flight.is_executed
+    and flight.is_ready()
+    and flight.instruction.unit() == site.unit
+}
+
+// What one cycle of a unit does. It executes its instruction once it has spent that opcode's cycles
+// on it, and there's room for the result.
+pub spec fn has_worked(
+  before: Stage,
+  old_memory: Memory,
+  site: Site,
+  after: Stage,
+  memory: Memory,
+) -> Bool {
+  flight = before.flight else return after == before and memory == old_memory
+  if not can_work(before, site) { return after == before and memory == old_memory }
+
+  cycles = cycles_of(flight.instruction.opcode)
+  is_due = flight.cycles_worked + 1 >= cycles
+  has_room = flight.instruction.target is none or before.packet.has_room()
+  worked = if flight.cycles_worked < cycles {
+    Flight { ..flight, cycles_worked: flight.cycles_worked + 1 }
+  } else {
+    flight
+  }
+
+  if is_due and has_room {
+    after.flight is some(done)
+      and is_execution(worked, before.packet, old_memory, done, after.packet, memory)
+  } else {
+    after.flight == worked and after.packet == before.packet and memory == old_memory
+  }
+}
+
 // Gives the stage's unit one cycle.
 pub fn Stage.work(edit self, site: Site, edit memory: Memory, report: fn(Event)) {
   // Only a unit of the right kind executes an instruction, and only once it has its operands.
@@ -58,6 +95,8 @@ pub fn Stage.work(edit self, site: Site, edit memory: Memory, report: fn(Event))
       and before.is_ready()
       and before.instruction.unit() == site.unit
   }
+
+  claim has_worked(old self, old memory, site, self, memory)
 
   edit flight = @flight else return
   if flight.is_executed or flight.instruction.unit() != site.unit { return }

@@ -2,11 +2,14 @@
 
 import ./flight { Binding, Flight, Packet }
 import ./instruction { Address, Instruction, Word }
+import ./plain { cell_of, guess_of, next_of, value_of }
 
 pub type Memory = [Word; 1 << 16]
 
 // The fetcher guesses that a branch backward is taken, as a loop's is, and that one forward isn't.
 pub fn guess_next(address: Address, fetched: Instruction) -> Address {
+  claim fetched.opcode is :halt or guess_of(address, fetched) == result
+
   match fetched.opcode.form {
     :jump => fetched.number
     :branch if fetched.number <= address => fetched.number
@@ -14,9 +17,43 @@ pub fn guess_next(address: Address, fetched: Instruction) -> Address {
   }
 }
 
+// A unit has executed `before`, on the operands that it held. That leaves `after` beside `sent`.
+pub spec fn is_execution(
+  before: Flight,
+  packet: Packet,
+  old_memory: Memory,
+  after: Flight,
+  sent: Packet,
+  memory: Memory,
+) -> Bool {
+  instruction = before.instruction
+  (left, right) = (before.left else 0, before.right else 0)
+  cell = cell_of(instruction, left)
+  value = value_of(instruction, left, right, old_memory[cell])
+  next = next_of(before.address, instruction, left, right)
+
+  var expected = Packet { ..packet, has_turn: packet.has_turn or before.has_turn }
+  if instruction.target is some(register) {
+    binding = Binding { register, value }
+    if packet.first is none { expected.first = binding } else { expected.second = binding }
+  }
+
+  if next != guess_of(before.address, instruction) { expected.redirect = next }
+
+  var stored = old_memory
+  if instruction.opcode is :store { stored[cell] = right }
+
+  after == Flight { ..before, has_turn: false, is_executed: true, value: after.value }
+    and (instruction.target is none or after.value == value)
+    and sent == expected
+    and memory == stored
+}
+
 // Finishes the instruction, and adds what it produces to the packet in its stage.
 pub fn execute(edit flight: Flight, edit packet: Packet, edit memory: Memory) {
   require flight.is_ready(), flight.instruction.target is none or packet.has_room()
+  proved require packet.redirect is none
+  claim is_execution(old flight, old packet, old memory, flight, packet, memory)
 
   // An operand is only missing if the instruction doesn't use it.
   left = flight.left else 0
