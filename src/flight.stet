@@ -69,3 +69,8 @@ pub fn Flight.is_ready(self) -> Bool {
     and (@instruction.right is none or @right is not none)
     and (@has_turn or not @needs_turn())
 }
+
+pub spec fn Flight.has_operands(self) -> Bool {
+  (@instruction.left is none or @left is not none)
+    and (@instruction.right is none or @right is not none)
+}

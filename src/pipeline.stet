@@ -12,6 +12,7 @@ import ./operands {
 }
 import ./placement { Placement, has_unit_from }
 import ./stage { Event, Signals, Stage, has_worked }
+import ./stores { has_used_memory }
 import ./units { Memory }
 
 pub type Pipeline {
@@ -31,6 +32,18 @@ pub type Pipeline {
     is_on_wrong_path(@stages, at) or is_up_to_date(@stages, @registers, at)
   }
   claim every at in 0..@stages.size { is_turn_due(@stages, at) }
+  claim every at, holder in @stages {
+    if has_used_memory(holder) {
+      is_in_order_from(@stages, at + 1) and not is_on_wrong_path(@stages, at)
+    }
+  }
+  claim every holder in @stages {
+    if holder.flight is some(flight)
+        and flight.is_executed
+        and flight.instruction.unit() is not none {
+      flight.has_operands()
+    }
+  }
 
 // The stage holds what's left of this instruction and this packet, once they've been compared.
 spec fn has_met(holder: Stage, flight: Flight?, packet: Packet) -> Bool {
@@ -48,6 +61,9 @@ pub fn Pipeline.signals(self, at: Size) -> Signals { @stages[at].signals(@placem
 
 // Puts a newly fetched instruction in the bottom stage.
 pub fn Pipeline.enter(edit self, address: Address, fetched: Instruction, report: fn(Event)) {
+  claim has_met(@stages[0], Flight.new(address, fetched), (old @stages)[0].packet)
+  claim every at in 1..@stages.size { @stages[at] == (old @stages)[at] }
+
   @stages[0].accept_flight(Flight.new(address, fetched), report)
   proof unchanged_above(old @stages, @stages, @registers, 1)
 }
@@ -80,6 +96,9 @@ pub fn Pipeline.retire(edit self) -> Flight {
       }
   }
 
+  claim @stages[@top()].flight is none and @stages[@top()].packet == (old @stages)[@top()].packet
+  claim every at in 0..@top() { @stages[at] == (old @stages)[at] }
+
   top = @top()
   retired = @stages[top].release_flight()
   if retired.instruction.target is some(register) { @registers[register] = retired.value }
@@ -96,6 +115,9 @@ pub fn Pipeline.send(
   has_turn: Bool,
   report: fn(Event),
 ) -> Packet {
+  claim has_met(@stages[@top()], (old @stages)[@top()].flight, result)
+  claim every at in 0..@top() { @stages[at] == (old @stages)[at] }
+
   top = @top()
   packet = Packet { first: @binding_of(first), second: @binding_of(second), has_turn }
   @stages[top].accept_packet(packet, report)
@@ -133,6 +155,10 @@ pub fn Pipeline.lower(edit self, from: Size, report: fn(Event)) {
 
 // Takes the packet out of the bottom stage.
 pub fn Pipeline.drain(edit self) -> Packet {
+  claim result == (old @stages)[0].packet
+  claim @stages[0].packet.is_empty() and @stages[0].flight == (old @stages)[0].flight
+  claim every at in 1..@stages.size { @stages[at] == (old @stages)[at] }
+
   packet = @stages[0].release_packet()
   proof unchanged_above(old @stages, @stages, @registers, 0)
   packet

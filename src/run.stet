@@ -1,6 +1,6 @@
 // One run of a program on a placement, with counts of what happened on the way.
 
-import ./machine { Event, Machine }
+import ./machine { Event, Machine, halts_with_answer }
 import ./placement { Placement }
 import ./program { Program }
 
@@ -38,7 +38,12 @@ pub fn Run.step(edit self) -> List<Event> {
 }
 
 pub fn Run.finish(edit self) {
+  // Whatever the placement, a run that halts has the answer of one instruction at a time.
+  claim if @machine.is_halted { @machine.has_answer_to((old @machine).program) }
+  claim @machine.is_halted or @max_cycles == @machine.cycle
+
   while not @is_over() { @machine.tick(event => @tally.count(event)) }
+  proof halts_with_answer(@machine)
 }
 
 pub fn Run.summary(self) -> Text {

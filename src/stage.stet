@@ -3,7 +3,7 @@
 import ./flight { Binding, Flight, Packet }
 import ./meeting { flight_after, is_settled, packet_after }
 import ./placement { Site }
-import ./plain { cycles_of }
+import ./meaning { cycles_of }
 import ./units { Memory, is_execution }
 
 // What a stage has just done, for the pictures and the counts.

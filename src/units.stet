@@ -2,7 +2,7 @@
 
 import ./flight { Binding, Flight, Packet }
 import ./instruction { Address, Instruction, Word }
-import ./plain { cell_of, guess_of, next_of, value_of }
+import ./meaning { cell_of, guess_of, next_of, value_of }
 
 pub type Memory = [Word; 1 << 16]
 

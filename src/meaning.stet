@@ -1,7 +1,43 @@
 // What a program means: README.md's machine, running one instruction at a time with no pipeline.
 // These are the terms that claims use, and none of this runs. It shares no code with the units.
 
-import ./instruction { Address, Instruction, Opcode, Word }
+import ./instruction { Address, Instruction, Opcode, Registers, Word }
+import ./program { Program }
+import ./units { Memory }
+
+// `next` is none once the program has halted.
+pub spec data State { next: Address?, registers: Registers, memory: Memory }
+
+// The state after that many instructions, or at the halt if that comes first.
+pub spec fn state_after(program: Program, count: Int) -> State {
+  decreases count
+
+  if count <= 0 {
+    return State { next: 0, registers: [0; 16], memory: [0; 1 << 16] }
+  }
+
+  step(program, state_after(program, count - 1))
+}
+
+pub spec fn step(program: Program, state: State) -> State {
+  address = state.next else return state
+  instruction = instruction_in(program, address)
+  left = instruction.left.map(register => state.registers[register]) else 0
+  right = instruction.right.map(register => state.registers[register]) else 0
+  cell = cell_of(instruction, left)
+
+  var after = State { ..state, next: next_of(address, instruction, left, right) }
+  if instruction.opcode is :store { after.memory[cell] = right }
+  if instruction.target is some(register) {
+    after.registers[register] = value_of(instruction, left, right, state.memory[cell])
+  }
+
+  after
+}
+
+pub spec fn instruction_in(program: Program, address: Address) -> Instruction {
+  program.instructions.get(address) else Instruction { opcode: :halt }
+}
 
 // The value that an instruction gives its target, from its operands and the word at its `cell`.
 pub spec fn value_of(instruction: Instruction, left: Word, right: Word, loaded: Word) -> Word {

@@ -1,0 +1,54 @@
+// What it means for the pipeline to hold the instructions that the program calls for. These are the
+// terms of Machine's claims, and none of this runs.
+
+import ./flight { Flight }
+import ./instruction { Address }
+import ./meaning { guess_of, next_of }
+import ./stage { Stage }
+
+// The address of the next instruction that will rise out of stage `at`. That's none if there's no
+// instruction or redirect here or below, so that it's up to the fetcher.
+pub spec fn next_out(stages: [Stage], at: Int) -> Address? {
+  decreases at + 1
+
+  if at < 0 or at >= stages.size { return none }
+  if stages[at].flight is some(flight) { return flight.address }
+  stages[at].packet.redirect else next_out(stages, at - 1)
+}
+
+// The instruction in this stage is followed by the one that it goes on to, or until it has been
+// executed, by the one that it's guessed to. `fetcher` is the address that will be read next.
+pub spec fn is_followed(stages: [Stage], fetcher: Address?, at: Int) -> Bool {
+  require 0 <= at < stages.size
+
+  flight = stages[at].flight else return true
+  successor(flight) == (stages[at].packet.redirect else next_out(stages, at - 1) else fetcher)
+}
+
+spec fn successor(flight: Flight) -> Address? {
+  if flight.is_executed {
+    next_of(flight.address, flight.instruction, flight.left else 0, flight.right else 0)
+  } else {
+    guess_of(flight.address, flight.instruction)
+  }
+}
+
+// A change to the stages from `low` up to `high` makes no difference below them. Above them, it
+// only shows where the next instruction is the one that rises out of `high`.
+pub proof fn route_around(before: [Stage], after: [Stage], low: Int, high: Int) {
+  require before.size == after.size, 0 <= low <= high < before.size
+  require every at in 0..before.size { low <= at <= high or after[at] == before[at] }
+  claim every at in -1..low { next_out(after, at) == next_out(before, at) }
+  claim every at in high..before.size {
+    (next_out(after, at) is not none and next_out(after, at) == next_out(before, at))
+      or (next_out(after, at) == next_out(after, high)
+        and next_out(before, at) == next_out(before, high))
+  }
+}
+
+pub proof fn nothing_out(stages: [Stage], top: Int) {
+  require top < stages.size
+  claim if next_out(stages, top) is none {
+    every at in 0..=top { stages[at].flight is none }
+  }
+}
