@@ -2,6 +2,7 @@
 // which descends.
 
 import ./instruction { Address, Instruction, Register, Unit, Word }
+import ./meaning { cell_of }
 
 pub data Binding { register: Register, value: Word }
 
@@ -74,3 +75,5 @@ pub spec fn Flight.has_operands(self) -> Bool {
   (@instruction.left is none or @left is not none)
     and (@instruction.right is none or @right is not none)
 }
+
+pub spec fn Flight.cell(self) -> Word { cell_of(@instruction, @left else 0) }

@@ -1,14 +1,17 @@
 // The whole machine: a fetcher below the pipeline, the register file's queue above it, and a clock.
 
-import ./flight { Flight, Packet }
+import ./clock { View, has_half_moved, has_moved, view_of }
+import ./flight { Binding, Flight, Packet }
 import ./instruction { Address, Register, Unit, Word }
+import ./meaning { State, instruction_in, state_after, step }
+import ./moves { is_move }
+import ./operands { is_in_order_from }
 import ./pipeline { Pipeline }
 import ./placement { Placement }
-import ./meaning { State, instruction_in, state_after, step }
 import ./program { Program }
-import ./route { is_followed, next_out, nothing_out, route_around }
-import ./stage { Signals, arbitrate }
-import ./stores { has_right_value, no_store_below, stored, stores_around }
+import ./route { is_on_route, nothing_out, route_ends }
+import ./stage { Signals, Stage, arbitrate, has_worked }
+import ./stores { is_memory_right, no_store_below }
 import ./units { Memory }
 
 pub type Event =
@@ -42,20 +45,14 @@ pub type Machine {
   claim @pipeline.registers == @plain.state.registers
   claim @is_halted == (@plain.state.next is none)
   // The instructions behind those are the program's, in its order.
-  claim @plain.state.next == (next_out(@pipeline.stages, @pipeline.top()) else @next_address)
-  claim every at in 0..@pipeline.stages.size { is_followed(@pipeline.stages, @next_address, at) }
+  claim is_on_route(@pipeline.stages, @plain.state.next, @next_address)
   claim every at in 0..@pipeline.stages.size {
     if @pipeline.stages[at].flight is some(flight) {
       flight.instruction == instruction_in(@program, flight.address)
     }
   }
   // Memory is the plain machine's too, but for the stores that have yet to retire.
-  claim every cell: Word {
-    @memory[cell] == (stored(@pipeline.stages, 0, cell) else @plain.state.memory[cell])
-  }
-  claim every at in 0..@pipeline.stages.size {
-    has_right_value(@pipeline.stages, @plain.state.memory, at)
-  }
+  claim is_memory_right(@pipeline.stages, @plain.state.memory, @memory)
 
 // How many instructions have retired, and the state that a plain machine is in after as many.
 spec data Progress { count: Int, state: State }
@@ -71,30 +68,81 @@ pub spec fn Machine.has_answer_to(self, program: Program) -> Bool {
 pub proof fn halts_with_answer(machine: Machine) {
   claim machine.is_halted == machine.has_answer_to(machine.program)
 
-  nothing_out(machine.pipeline.stages, machine.pipeline.top())
+  route_ends(machine.pipeline.stages, machine.next_address)
   no_store_below(machine.pipeline.stages, machine.pipeline.stages.size)
 }
 
 pub fn Machine.new(program: Program, take placement: Placement) -> Machine {
   claim result.program == program and result.pipeline.placement == placement
 
+  empty = Pipeline.new(placement)
+  proof nothing_out(empty.stages, empty.top())
   Machine {
     program,
-    pipeline: Pipeline.new(placement),
+    pipeline: empty,
     memory: Box.of([Word(0); 1 << 16]),
     plain: proof_only(Progress { count: 0, state: state_after(program, 0) }),
   }
 }
 
+// The fetcher is just below stage 0, and offers the next instruction. The register file is just
+// above the top stage, and offers its answers to the two oldest requests.
+spec fn Machine.view(self, at: Int) -> View {
+  if at < 0 {
+    flight = @next_address.map(address => Flight.new(address, instruction_in(@program, address)))
+    return View { flight, offers_flight: flight is not none, packet: Packet {} }
+  }
+
+  if at < @pipeline.stages.size {
+    return view_of(@pipeline.stages[at], @pipeline.placement.sites[at])
+  }
+
+  packet = Packet { first: @answer_to(0), second: @answer_to(1), has_turn: @requests.turn }
+  View { flight: none, offers_flight: false, packet }
+}
+
+spec fn Machine.answer_to(self, position: Int) -> Binding? {
+  register = try @requests.registers.items().get(position)
+  Binding { register, value: @pipeline.registers[register] }
+}
+
+spec fn Machine.moves_to(self, at: Int, moved: Stage) -> Bool {
+  has_moved(@view(at - 1), @view(at), @view(at + 1), moved)
+}
+
 // Runs one cycle. First things move, and are compared where they land. Then the units work.
 pub fn Machine.tick(edit self, report: fn(Event)) {
+  // What a stage ends up with depends only on how it and its two neighbors began, and on memory.
+  claim every at, after in @pipeline.stages {
+    any moved: Stage {
+      (old self).moves_to(at, moved)
+        and has_worked(moved, @pipeline.placement.sites[at], old @memory, after)
+    }
+  }
+
+  claim @cycle == old @cycle + 1
+
   @cycle += 1
+  @move(report)
+  @work(report)
+}
+
+fn Machine.move(edit self, report: fn(Event)) {
+  claim every at, moved in @pipeline.stages { (old self).moves_to(at, moved) }
 
   // A stage's signals are read before anything enters or leaves it. So each crossing is decided
   // from how its two sides began the cycle, as if all were decided at once.
   var above = @pipeline.signals(@pipeline.top())
   @cross_top(above, report)
   for at in reverse 0..@pipeline.top() {
+    invariant @pipeline.placement == old @pipeline.placement and @next_address == old @next_address
+    invariant above == (old @pipeline).signals(at)
+    invariant every lower in 0..at { @pipeline.stages[lower] == (old @pipeline.stages)[lower] }
+    invariant has_half_moved((old self).view(at), (old self).view(at + 1), @pipeline.stages[at])
+    invariant every higher in at + 1..@pipeline.stages.size {
+      (old self).moves_to(higher, @pipeline.stages[higher])
+    }
+
     below = @pipeline.signals(at)
     match arbitrate(below, above) {
       :flight_rises => @raise(at, report)
@@ -106,11 +154,19 @@ pub fn Machine.tick(edit self, report: fn(Event)) {
   }
 
   @cross_bottom(above, report)
-  @work(report)
+  prove (old self).moves_to(0, @pipeline.stages[0])
 }
 
 // To the top stage, the register file looks like a stage that always has room for an instruction.
 fn Machine.cross_top(edit self, top: Signals, report: fn(Event)) {
+  proved require top == @pipeline.signals(@pipeline.top())
+  claim has_half_moved(
+    (old self).view(@pipeline.top()),
+    (old self).view(@pipeline.top() + 1),
+    @pipeline.stages[@pipeline.top()],
+  )
+  claim every at in 0..@pipeline.top() { @pipeline.stages[at] == (old @pipeline.stages)[at] }
+
   has_answer = @requests.turn or not @requests.registers.is_empty()
   match arbitrate(top, Signals {
     offers_flight: false,
@@ -125,6 +181,8 @@ fn Machine.cross_top(edit self, top: Signals, report: fn(Event)) {
 
 // To the bottom stage, the fetcher looks like a stage that always has room for a packet.
 fn Machine.cross_bottom(edit self, bottom: Signals, report: fn(Event)) {
+  claim every at in 1..@pipeline.stages.size { @pipeline.stages[at] == (old @pipeline.stages)[at] }
+
   has_next = @next_address is not none
   match arbitrate(
     Signals { offers_flight: has_next, has_flight: has_next, has_packet: false },
@@ -147,21 +205,12 @@ fn Machine.fetch(edit self, report: fn(Event)) {
 
   report(:fetched(address))
   @pipeline.enter(address, fetched, event => report(:in_stage(0, event)))
-  proof route_around(old @pipeline.stages, @pipeline.stages, 0, 0)
-  proof stores_around(old @pipeline.stages, @pipeline.stages, 0, 0)
 }
 
 fn Machine.raise(edit self, from: Size, report: fn(Event)) {
-  @pipeline.raise(from, event => report(:in_stage(from + 1, event)))
+  claim is_move(old @pipeline.stages, :raise(from), @pipeline.stages)
 
-  // These keep the proof short: what rises out of the two stages, and what they've stored, is as it
-  // was.
-  spec before = old @pipeline.stages
-  spec after = @pipeline.stages
-  proof route_around(before, after, from, from + 1)
-  proof stores_around(before, after, from, from + 1)
-  prove next_out(after, from + 1) == next_out(before, from + 1)
-  prove every cell: Word { stored(after, from, cell) == stored(before, from, cell) }
+  @pipeline.raise(from, event => report(:in_stage(from + 1, event)))
 }
 
 fn Machine.retire(edit self, report: fn(Event)) {
@@ -169,8 +218,6 @@ fn Machine.retire(edit self, report: fn(Event)) {
   if retired.instruction.opcode is :halt { @is_halted = true }
   @plain = proof_only(Progress { count: @plain.count + 1, state: step(@program, @plain.state) })
   report(:retired(retired))
-  proof route_around(old @pipeline.stages, @pipeline.stages, @pipeline.top(), @pipeline.top())
-  proof stores_around(old @pipeline.stages, @pipeline.stages, @pipeline.top(), @pipeline.top())
 }
 
 fn Machine.answer(edit self, report: fn(Event)) {
@@ -180,14 +227,12 @@ fn Machine.answer(edit self, report: fn(Event)) {
   top = @pipeline.top()
   packet = @pipeline.send(first, second, has_turn, event => report(:in_stage(top, event)))
   report(:sent(packet))
-  proof route_around(old @pipeline.stages, @pipeline.stages, top, top)
-  proof stores_around(old @pipeline.stages, @pipeline.stages, top, top)
 }
 
 fn Machine.lower(edit self, from: Size, report: fn(Event)) {
+  claim is_move(old @pipeline.stages, :lower(from), @pipeline.stages)
+
   @pipeline.lower(from, event => report(:in_stage(from - 1, event)))
-  proof route_around(old @pipeline.stages, @pipeline.stages, from - 1, from)
-  proof stores_around(old @pipeline.stages, @pipeline.stages, from - 1, from)
 }
 
 fn Machine.drain(edit self, report: fn(Event)) {
@@ -195,19 +240,30 @@ fn Machine.drain(edit self, report: fn(Event)) {
     @next_address = address
     report(:redirected(address))
   }
-
-  proof route_around(old @pipeline.stages, @pipeline.stages, 0, 0)
-  proof stores_around(old @pipeline.stages, @pipeline.stages, 0, 0)
 }
 
 // Gives each unit a cycle.
 fn Machine.work(edit self, report: fn(Event)) {
+  claim every at, worked in @pipeline.stages {
+    has_worked((old @pipeline.stages)[at], @pipeline.placement.sites[at], old @memory, worked)
+  }
+
   for at in 0..@pipeline.stages.size {
-    spec before = @pipeline.stages
+    invariant @pipeline.placement == old @pipeline.placement
+    invariant @memory == old @memory or is_in_order_from(@pipeline.stages, at)
+    invariant every higher in at..@pipeline.stages.size {
+      @pipeline.stages[higher] == (old @pipeline.stages)[higher]
+    }
+
+    invariant every lower in 0..at {
+      has_worked(
+        (old @pipeline.stages)[lower],
+        @pipeline.placement.sites[lower],
+        old @memory,
+        @pipeline.stages[lower],
+      )
+    }
+
     @pipeline.work(at, edit @memory, event => report(:in_stage(at, event)))
-    proof route_around(before, @pipeline.stages, at, at)
-    proof stores_around(before, @pipeline.stages, at, at)
-    proof no_store_below(before, at)
-    proof no_store_below(@pipeline.stages, at)
   }
 }

@@ -66,6 +66,20 @@ pub spec fn is_turn_due(stages: [Stage], at: Int) -> Bool {
   not has_turn or (is_in_order_from(stages, at + 1) and not is_on_wrong_path(stages, at))
 }
 
+// An instruction that has been executed has all its operands. If it has used memory, nothing
+// earlier is still to, and it won't be flushed.
+pub spec fn are_executed_safely(stages: [Stage]) -> Bool {
+  every at in 0..stages.size {
+    if stages[at].flight is some(flight)
+        and flight.is_executed
+        and flight.instruction.unit() is not none {
+      flight.has_operands()
+        and (not flight.needs_turn()
+          or (is_in_order_from(stages, at + 1) and not is_on_wrong_path(stages, at)))
+    }
+  }
+}
+
 // A change below stage `from` makes no difference there or above.
 pub proof fn unchanged_above(before: [Stage], after: [Stage], file: Registers, from: Int) {
   require before.size == after.size, 0 <= from <= before.size

@@ -5,14 +5,13 @@
 
 import ./flight { Binding, Flight, Packet }
 import ./instruction { Address, Instruction, Register, Registers, Unit, register_count }
-import ./meeting { flight_after, packet_after }
+import ./moves { is_move }
 import ./operands {
-  is_in_order_from, is_kept, is_on_wrong_path, is_turn_due, is_up_to_date, kept_below,
-  unchanged_above,
+  are_executed_safely, is_in_order_from, is_kept, is_on_wrong_path, is_turn_due, is_up_to_date,
+  kept_below, unchanged_above,
 }
 import ./placement { Placement, has_unit_from }
-import ./stage { Event, Signals, Stage, has_worked }
-import ./stores { has_used_memory }
+import ./stage { Event, Signals, Stage, memory_after }
 import ./units { Memory }
 
 pub type Pipeline {
@@ -32,23 +31,7 @@ pub type Pipeline {
     is_on_wrong_path(@stages, at) or is_up_to_date(@stages, @registers, at)
   }
   claim every at in 0..@stages.size { is_turn_due(@stages, at) }
-  claim every at, holder in @stages {
-    if has_used_memory(holder) {
-      is_in_order_from(@stages, at + 1) and not is_on_wrong_path(@stages, at)
-    }
-  }
-  claim every holder in @stages {
-    if holder.flight is some(flight)
-        and flight.is_executed
-        and flight.instruction.unit() is not none {
-      flight.has_operands()
-    }
-  }
-
-// The stage holds what's left of this instruction and this packet, once they've been compared.
-spec fn has_met(holder: Stage, flight: Flight?, packet: Packet) -> Bool {
-  holder.flight == flight_after(flight, packet) and holder.packet == packet_after(flight, packet)
-}
+  claim are_executed_safely(@stages)
 
 pub fn Pipeline.new(take placement: Placement) -> Pipeline {
   stages = List.filled(placement.sites.size, Stage.empty())
@@ -61,8 +44,7 @@ pub fn Pipeline.signals(self, at: Size) -> Signals { @stages[at].signals(@placem
 
 // Puts a newly fetched instruction in the bottom stage.
 pub fn Pipeline.enter(edit self, address: Address, fetched: Instruction, report: fn(Event)) {
-  claim has_met(@stages[0], Flight.new(address, fetched), (old @stages)[0].packet)
-  claim every at in 1..@stages.size { @stages[at] == (old @stages)[at] }
+  claim is_move(old @stages, :enter(address, fetched), @stages)
 
   @stages[0].accept_flight(Flight.new(address, fetched), report)
   proof unchanged_above(old @stages, @stages, @registers, 1)
@@ -71,11 +53,7 @@ pub fn Pipeline.enter(edit self, address: Address, fetched: Instruction, report:
 // Moves the instruction in stage `from` up by one.
 pub fn Pipeline.raise(edit self, from: Size, report: fn(Event)) {
   require @signals(from).offers_flight
-  claim has_met(@stages[from + 1], (old @stages)[from].flight, (old @stages)[from + 1].packet)
-  claim @stages[from].flight is none and @stages[from].packet == (old @stages)[from].packet
-  claim every at in 0..@stages.size {
-    at == from or at == from + 1 or @stages[at] == (old @stages)[at]
-  }
+  claim is_move(old @stages, :raise(from), @stages)
 
   climber = @stages[from].release_flight()
   @stages[from + 1].accept_flight(climber, report)
@@ -96,8 +74,7 @@ pub fn Pipeline.retire(edit self) -> Flight {
       }
   }
 
-  claim @stages[@top()].flight is none and @stages[@top()].packet == (old @stages)[@top()].packet
-  claim every at in 0..@top() { @stages[at] == (old @stages)[at] }
+  claim is_move(old @stages, :retire, @stages)
 
   top = @top()
   retired = @stages[top].release_flight()
@@ -115,8 +92,8 @@ pub fn Pipeline.send(
   has_turn: Bool,
   report: fn(Event),
 ) -> Packet {
-  claim has_met(@stages[@top()], (old @stages)[@top()].flight, result)
-  claim every at in 0..@top() { @stages[at] == (old @stages)[at] }
+  claim result == Packet { first: @binding_of(first), second: @binding_of(second), has_turn }
+  claim is_move(old @stages, :send(result), @stages)
 
   top = @top()
   packet = Packet { first: @binding_of(first), second: @binding_of(second), has_turn }
@@ -141,11 +118,7 @@ fn Pipeline.binding_of(self, wanted: Register?) -> Binding? {
 
 // Moves the packet in stage `from` down by one.
 pub fn Pipeline.lower(edit self, from: Size, report: fn(Event)) {
-  claim has_met(@stages[from - 1], (old @stages)[from - 1].flight, (old @stages)[from].packet)
-  claim @stages[from].packet.is_empty() and @stages[from].flight == (old @stages)[from].flight
-  claim every at in 0..@stages.size {
-    at == from or at == from - 1 or @stages[at] == (old @stages)[at]
-  }
+  claim is_move(old @stages, :lower(from), @stages)
 
   packet = @stages[from].release_packet()
   @stages[from - 1].accept_packet(packet, report)
@@ -156,8 +129,7 @@ pub fn Pipeline.lower(edit self, from: Size, report: fn(Event)) {
 // Takes the packet out of the bottom stage.
 pub fn Pipeline.drain(edit self) -> Packet {
   claim result == (old @stages)[0].packet
-  claim @stages[0].packet.is_empty() and @stages[0].flight == (old @stages)[0].flight
-  claim every at in 1..@stages.size { @stages[at] == (old @stages)[at] }
+  claim is_move(old @stages, :drain, @stages)
 
   packet = @stages[0].release_packet()
   proof unchanged_above(old @stages, @stages, @registers, 0)
@@ -171,8 +143,8 @@ pub fn Pipeline.work(edit self, at: Size, edit memory: Memory, report: fn(Event)
     is_in_order_from(@stages, at + 1) and not is_on_wrong_path(@stages, at)
   }
 
-  claim has_worked((old @stages)[at], old memory, @placement.sites[at], @stages[at], memory)
-  claim every other in 0..@stages.size { other == at or @stages[other] == (old @stages)[other] }
+  claim is_move(old @stages, :work(at, @placement.sites[at], old memory), @stages)
+  claim memory == memory_after((old @stages)[at], @placement.sites[at], old memory)
 
   @stages[at].work(@placement.sites[at], edit memory, report)
   proof unchanged_above(old @stages, @stages, @registers, at + 1)

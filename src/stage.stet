@@ -4,7 +4,7 @@ import ./flight { Binding, Flight, Packet }
 import ./meeting { flight_after, is_settled, packet_after }
 import ./placement { Site }
 import ./meaning { cycles_of }
-import ./units { Memory, is_execution }
+import ./units { Memory, is_execution, with_store }
 
 // What a stage has just done, for the pictures and the counts.
 pub type Event =
@@ -59,30 +59,36 @@ pub spec fn can_work(holder: Stage, site: Site) -> Bool {
 
 // What one cycle of a unit does. It executes its instruction once it has spent that opcode's cycles
 // on it, and there's room for the result.
-pub spec fn has_worked(
-  before: Stage,
-  old_memory: Memory,
-  site: Site,
-  after: Stage,
-  memory: Memory,
-) -> Bool {
-  flight = before.flight else return after == before and memory == old_memory
-  if not can_work(before, site) { return after == before and memory == old_memory }
+pub spec fn has_worked(before: Stage, site: Site, memory: Memory, after: Stage) -> Bool {
+  flight = before.flight else return after == before
+  if not can_work(before, site) { return after == before }
 
-  cycles = cycles_of(flight.instruction.opcode)
-  is_due = flight.cycles_worked + 1 >= cycles
-  has_room = flight.instruction.target is none or before.packet.has_room()
-  worked = if flight.cycles_worked < cycles {
+  worked = if flight.cycles_worked < cycles_of(flight.instruction.opcode) {
     Flight { ..flight, cycles_worked: flight.cycles_worked + 1 }
   } else {
     flight
   }
 
-  if is_due and has_room {
-    after.flight is some(done)
-      and is_execution(worked, before.packet, old_memory, done, after.packet, memory)
+  if finishes(before, site) {
+    after.flight is some(done) and is_execution(worked, before.packet, memory, done, after.packet)
   } else {
-    after.flight == worked and after.packet == before.packet and memory == old_memory
+    after.flight == worked and after.packet == before.packet
+  }
+}
+
+spec fn finishes(holder: Stage, site: Site) -> Bool {
+  can_work(holder, site)
+    and holder.flight is some(flight)
+    and flight.cycles_worked + 1 >= cycles_of(flight.instruction.opcode)
+    and (flight.instruction.target is none or holder.packet.has_room())
+}
+
+// Memory after that cycle.
+pub spec fn memory_after(before: Stage, site: Site, memory: Memory) -> Memory {
+  if finishes(before, site) and before.flight is some(flight) {
+    with_store(flight, memory)
+  } else {
+    memory
   }
 }
 
@@ -96,7 +102,8 @@ pub fn Stage.work(edit self, site: Site, edit memory: Memory, report: fn(Event))
       and before.instruction.unit() == site.unit
   }
 
-  claim has_worked(old self, old memory, site, self, memory)
+  claim has_worked(old self, site, old memory, self)
+  claim memory == memory_after(old self, site, old memory)
 
   edit flight = @flight else return
   if flight.is_executed or flight.instruction.unit() != site.unit { return }

@@ -21,15 +21,13 @@ pub fn guess_next(address: Address, fetched: Instruction) -> Address {
 pub spec fn is_execution(
   before: Flight,
   packet: Packet,
-  old_memory: Memory,
+  memory: Memory,
   after: Flight,
   sent: Packet,
-  memory: Memory,
 ) -> Bool {
   instruction = before.instruction
   (left, right) = (before.left else 0, before.right else 0)
-  cell = cell_of(instruction, left)
-  value = value_of(instruction, left, right, old_memory[cell])
+  value = value_of(instruction, left, right, memory[cell_of(instruction, left)])
   next = next_of(before.address, instruction, left, right)
 
   var expected = Packet { ..packet, has_turn: packet.has_turn or before.has_turn }
@@ -40,20 +38,25 @@ pub spec fn is_execution(
 
   if next != guess_of(before.address, instruction) { expected.redirect = next }
 
-  var stored = old_memory
-  if instruction.opcode is :store { stored[cell] = right }
-
   after == Flight { ..before, has_turn: false, is_executed: true, value: after.value }
     and (instruction.target is none or after.value == value)
     and sent == expected
-    and memory == stored
+}
+
+// Only a store changes memory, and only in the word that it names.
+pub spec fn with_store(flight: Flight, memory: Memory) -> Memory {
+  var changed = memory
+  if flight.instruction.opcode is :store { changed[flight.cell()] = flight.right else 0 }
+
+  changed
 }
 
 // Finishes the instruction, and adds what it produces to the packet in its stage.
 pub fn execute(edit flight: Flight, edit packet: Packet, edit memory: Memory) {
   require flight.is_ready(), flight.instruction.target is none or packet.has_room()
   proved require packet.redirect is none
-  claim is_execution(old flight, old packet, old memory, flight, packet, memory)
+  claim is_execution(old flight, old packet, old memory, flight, packet)
+  claim memory == with_store(old flight, old memory)
 
   // An operand is only missing if the instruction doesn't use it.
   left = flight.left else 0
