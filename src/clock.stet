@@ -2,6 +2,8 @@
 // are the terms of Machine's claims, and none of this runs.
 
 import ./flight { Flight, Packet }
+import ./instruction { Address, Register }
+import ./meaning { guess_of }
 import ./meeting { flight_after, packet_after }
 import ./placement { Site }
 import ./stage { Stage }
@@ -57,4 +59,30 @@ pub spec fn has_moved(below: View, here: View, above: View, moved: Stage) -> Boo
 pub spec fn has_half_moved(here: View, above: View, moved: Stage) -> Bool {
   closed = View { flight: none, offers_flight: false, packet: Packet { has_turn: true } }
   has_moved(closed, here, above, moved)
+}
+
+// What the two ends keep between cycles: the address to fetch, and the requests, oldest first.
+pub spec data Ends { fetcher: Address?, queue: List<Register>, is_turn_asked: Bool }
+
+// Only an answer takes requests out of the queue.
+pub spec fn Ends.after_top(self, top: View, file: View) -> Ends {
+  if not falls(top, file) { return self }
+  Ends { ..self, queue: copy @queue[min(2, @queue.size)..], is_turn_asked: false }
+}
+
+pub spec fn Ends.after_bottom(self, fetcher: View, bottom: View) -> Ends {
+  if rises(fetcher, bottom) and fetcher.flight is some(fetched) { return @after_fetch(fetched) }
+  Ends { ..self, fetcher: bottom.packet.redirect else @fetcher }
+}
+
+pub spec fn Ends.after_fetch(self, fetched: Flight) -> Ends {
+  Ends {
+    fetcher: guess_of(fetched.address, fetched.instruction),
+    queue: with_request(with_request(@queue, fetched.instruction.left), fetched.instruction.right),
+    is_turn_asked: @is_turn_asked or fetched.instruction.opcode is :load | :store,
+  }
+}
+
+pub spec fn with_request(queue: [Register], wanted: Register?) -> [Register] {
+  if wanted is some(register) and not queue.has(register) { queue + [register] } else { queue }
 }

@@ -1,6 +1,6 @@
 // The whole machine: a fetcher below the pipeline, the register file's queue above it, and a clock.
 
-import ./clock { View, has_half_moved, has_moved, view_of }
+import ./clock { Ends, View, has_half_moved, has_moved, view_of, with_request }
 import ./flight { Binding, Flight, Packet }
 import ./instruction { Address, Register, Unit, Word }
 import ./meaning { State, instruction_in, state_after, step }
@@ -12,6 +12,7 @@ import ./program { Program }
 import ./route { is_on_route, nothing_out, route_ends }
 import ./stage { Signals, Stage, arbitrate, has_worked }
 import ./stores { is_memory_right, no_store_below }
+import ./supply { Need, is_unmet }
 import ./units { Memory }
 
 pub type Event =
@@ -24,8 +25,17 @@ pub type Event =
 // What the fetcher has asked the register file to send, oldest first.
 type Requests { registers: Deque<Register> = Deque(), turn: Bool = false }
 
+spec fn Requests.has(self, need: Need) -> Bool {
+  match need {
+    :operand(register) => @registers.items().has(register)
+    :turn => @turn
+  }
+}
+
 // One answer passes every instruction in the pipeline, so a register is never in the queue twice.
 fn Requests.add(edit self, wanted: Register?) {
+  claim @registers.items() == with_request((old @registers).items(), wanted)
+
   if wanted is some(register) and not @registers.has(register) { @registers.push_back(register) }
 }
 
@@ -53,6 +63,8 @@ pub type Machine {
   }
   // Memory is the plain machine's too, but for the stores that have yet to retire.
   claim is_memory_right(@pipeline.stages, @plain.state.memory, @memory)
+  // Whatever an instruction lacks is on its way, or has been asked for.
+  claim every need: Need { not is_unmet(@pipeline.stages, need) or @requests.has(need) }
 
 // How many instructions have retired, and the state that a plain machine is in after as many.
 spec data Progress { count: Int, state: State }
@@ -110,6 +122,16 @@ spec fn Machine.moves_to(self, at: Int, moved: Stage) -> Bool {
   has_moved(@view(at - 1), @view(at), @view(at + 1), moved)
 }
 
+spec fn Machine.ends(self) -> Ends {
+  Ends { fetcher: @next_address, queue: @requests.registers.items(), is_turn_asked: @requests.turn }
+}
+
+spec fn Machine.ends_after_top(self) -> Ends {
+  @ends().after_top(@view(@pipeline.top()), @view(@pipeline.top() + 1))
+}
+
+spec fn Machine.next_ends(self) -> Ends { @ends_after_top().after_bottom(@view(-1), @view(0)) }
+
 // Runs one cycle. First things move, and are compared where they land. Then the units work.
 pub fn Machine.tick(edit self, report: fn(Event)) {
   // What a stage ends up with depends only on how it and its two neighbors began, and on memory.
@@ -120,6 +142,7 @@ pub fn Machine.tick(edit self, report: fn(Event)) {
     }
   }
 
+  claim @ends() == (old self).next_ends()
   claim @cycle == old @cycle + 1
 
   @cycle += 1
@@ -129,13 +152,15 @@ pub fn Machine.tick(edit self, report: fn(Event)) {
 
 fn Machine.move(edit self, report: fn(Event)) {
   claim every at, moved in @pipeline.stages { (old self).moves_to(at, moved) }
+  claim @ends() == (old self).next_ends()
 
   // A stage's signals are read before anything enters or leaves it. So each crossing is decided
   // from how its two sides began the cycle, as if all were decided at once.
   var above = @pipeline.signals(@pipeline.top())
   @cross_top(above, report)
   for at in reverse 0..@pipeline.top() {
-    invariant @pipeline.placement == old @pipeline.placement and @next_address == old @next_address
+    invariant @pipeline.placement == old @pipeline.placement
+    invariant @ends() == (old self).ends_after_top()
     invariant above == (old @pipeline).signals(at)
     invariant every lower in 0..at { @pipeline.stages[lower] == (old @pipeline.stages)[lower] }
     invariant has_half_moved((old self).view(at), (old self).view(at + 1), @pipeline.stages[at])
@@ -166,6 +191,7 @@ fn Machine.cross_top(edit self, top: Signals, report: fn(Event)) {
     @pipeline.stages[@pipeline.top()],
   )
   claim every at in 0..@pipeline.top() { @pipeline.stages[at] == (old @pipeline.stages)[at] }
+  claim @ends() == (old self).ends_after_top()
 
   has_answer = @requests.turn or not @requests.registers.is_empty()
   match arbitrate(top, Signals {
@@ -181,7 +207,18 @@ fn Machine.cross_top(edit self, top: Signals, report: fn(Event)) {
 
 // To the bottom stage, the fetcher looks like a stage that always has room for a packet.
 fn Machine.cross_bottom(edit self, bottom: Signals, report: fn(Event)) {
-  claim every at in 1..@pipeline.stages.size { @pipeline.stages[at] == (old @pipeline.stages)[at] }
+  claim if bottom.has_packet {
+    is_move(old @pipeline.stages, :drain, @pipeline.stages)
+      and @ends() == Ends {
+        ..(old self).ends(),
+        fetcher: (old @pipeline.stages)[0].packet.redirect else old @next_address,
+      }
+  } else if not bottom.has_flight and (old self).view(-1).flight is some(fetched) {
+    is_move(old @pipeline.stages, :enter(fetched.address, fetched.instruction), @pipeline.stages)
+      and @ends() == (old self).ends().after_fetch(fetched)
+  } else {
+    @pipeline.stages == old @pipeline.stages and @ends() == (old self).ends()
+  }
 
   has_next = @next_address is not none
   match arbitrate(
