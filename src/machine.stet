@@ -1,6 +1,6 @@
 // The whole machine: a fetcher below the pipeline, the register file's queue above it, and a clock.
 
-import ./clock { Ends, View, has_half_moved, has_moved, view_of, with_request }
+import ./clock { Ends, View, has_half_moved, falls, has_moved, rises, view_of, with_request }
 import ./flight { Binding, Flight, Packet }
 import ./instruction { Address, Register, Unit, Word }
 import ./meaning { State, instruction_in, state_after, step }
@@ -10,9 +10,9 @@ import ./pipeline { Pipeline }
 import ./placement { Placement }
 import ./program { Program }
 import ./route { is_on_route, nothing_out, route_ends }
-import ./stage { Signals, Stage, arbitrate, has_worked }
+import ./stage { Signals, Stage, arbitrate, can_work, has_worked }
 import ./stores { is_memory_right, no_store_below }
-import ./supply { Need, is_unmet }
+import ./supply { Need, is_unmet, is_unmet_at }
 import ./units { Memory }
 
 pub type Event =
@@ -143,9 +143,13 @@ pub fn Machine.tick(edit self, report: fn(Event)) {
   }
 
   claim @ends() == (old self).next_ends()
+
+  // It never stands still before it has halted.
+  claim old @is_halted or @pipeline.stages != old @pipeline.stages or @ends() != (old self).ends()
   claim @cycle == old @cycle + 1
 
   @cycle += 1
+  proof something_can_happen(self)
   @move(report)
   @work(report)
 }
@@ -302,5 +306,49 @@ fn Machine.work(edit self, report: fn(Event)) {
     }
 
     @pipeline.work(at, edit @memory, event => report(:in_stage(at, event)))
+  }
+}
+
+spec fn Machine.is_due(self, at: Int) -> Bool {
+  require 0 <= at < @pipeline.stages.size
+
+  (below, here, above) = (@view(at - 1), @view(at), @view(at + 1))
+  falls(below, here)
+    or rises(here, above)
+    or (here.packet == Packet {}
+      and not falls(here, above)
+      and can_work(@pipeline.stages[at], @pipeline.placement.sites[at]))
+}
+
+proof fn something_can_happen(machine: Machine) {
+  claim machine.is_halted
+    or rises(machine.view(-1), machine.view(0))
+    or falls(machine.view(machine.pipeline.top()), machine.view(machine.pipeline.top() + 1))
+    or any at in 0..machine.pipeline.stages.size { machine.is_due(at) }
+
+  stages = machine.pipeline.stages
+  if stages.find_where(holder => holder.packet != Packet {}) is some(lowest) {
+    prove machine.is_due(lowest)
+  } else if stages.find_last_where(holder => holder.flight is not none) is some(highest) {
+    if machine.view(stages.size).packet == Packet {} {
+      prove every need: Need { not is_unmet(stages, need) }
+      prove every need: Need { not is_unmet_at(stages, highest, need) }
+      if stages[highest].flight is some(oldest) {
+        prove not is_unmet_at(stages, highest, :turn)
+        if oldest.instruction.left is some(register) {
+          prove not is_unmet_at(stages, highest, :operand(register))
+        }
+
+        if oldest.instruction.right is some(register) {
+          prove not is_unmet_at(stages, highest, :operand(register))
+        }
+
+        prove oldest.is_executed or oldest.is_ready()
+      }
+
+      prove machine.is_due(highest)
+    }
+  } else {
+    nothing_out(stages, stages.size - 1)
   }
 }

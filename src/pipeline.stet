@@ -11,7 +11,7 @@ import ./operands {
   kept_below, unchanged_above,
 }
 import ./placement { Placement, has_unit_from }
-import ./stage { Event, Signals, Stage, memory_after }
+import ./stage { Event, Signals, Stage, can_work, memory_after }
 import ./units { Memory }
 
 pub type Pipeline {
@@ -32,6 +32,12 @@ pub type Pipeline {
   }
   claim every at in 0..@stages.size { is_turn_due(@stages, at) }
   claim are_executed_safely(@stages)
+  // An instruction that a unit has started on is still in that unit.
+  claim every at, holder in @stages {
+    if holder.flight is some(flight) and not flight.is_executed and flight.cycles_worked > 0 {
+      can_work(holder, @placement.sites[at])
+    }
+  }
 
 pub fn Pipeline.new(take placement: Placement) -> Pipeline {
   stages = List.filled(placement.sites.size, Stage.empty())
