@@ -19,7 +19,11 @@ pub fn Packet.is_empty(self) -> Bool {
   @first is none and @second is none and not @has_turn and @redirect is none
 }
 
-pub fn Packet.has_room(self) -> Bool { @first is none or @second is none }
+pub fn Packet.has_room(self) -> Bool {
+  claim result == [@first, @second].has(none)
+
+  @first is none or @second is none
+}
 
 pub fn Packet.add(edit self, binding: Binding) {
   require @has_room()
@@ -65,6 +69,8 @@ pub fn Flight.is_ready(self) -> Bool {
   claim if result {
     every register: Register { not @wants(register) }
   }
+
+  claim result == (@has_operands() and (@has_turn or @instruction.opcode is not :load | :store))
 
   (@instruction.left is none or @left is not none)
     and (@instruction.right is none or @right is not none)

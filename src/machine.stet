@@ -211,6 +211,7 @@ fn Machine.cross_top(edit self, top: Signals, report: fn(Event)) {
 
 // To the bottom stage, the fetcher looks like a stage that always has room for a packet.
 fn Machine.cross_bottom(edit self, bottom: Signals, report: fn(Event)) {
+  proved require bottom.has_flight or @pipeline.stages[0].flight is none
   claim if bottom.has_packet {
     is_move(old @pipeline.stages, :drain, @pipeline.stages)
       and @ends() == Ends {
@@ -249,6 +250,8 @@ fn Machine.fetch(edit self, report: fn(Event)) {
 }
 
 fn Machine.raise(edit self, from: Size, report: fn(Event)) {
+  proved require from < @pipeline.top() and @pipeline.signals(from).offers_flight
+  proved require @pipeline.stages[from + 1].flight is none
   claim is_move(old @pipeline.stages, :raise(from), @pipeline.stages)
 
   @pipeline.raise(from, event => report(:in_stage(from + 1, event)))
@@ -271,6 +274,7 @@ fn Machine.answer(edit self, report: fn(Event)) {
 }
 
 fn Machine.lower(edit self, from: Size, report: fn(Event)) {
+  proved require 1 <= from <= @pipeline.top() and @pipeline.stages[from - 1].packet.is_empty()
   claim is_move(old @pipeline.stages, :lower(from), @pipeline.stages)
 
   @pipeline.lower(from, event => report(:in_stage(from - 1, event)))

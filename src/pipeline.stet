@@ -19,7 +19,7 @@ pub type Pipeline {
   pub readonly stages: List<Stage>,
   pub readonly registers: Registers,
 }
-  claim @stages.size == @placement.sites.size
+  claim @stages.size == @placement.sites.size and @stages.size > 0
   // An instruction that hasn't been executed hasn't passed the last unit that can execute it.
   claim every at, holder in @stages {
     if holder.flight is some(flight) and not flight.is_executed {

@@ -42,6 +42,9 @@ pub fn Run.finish(edit self) {
   claim if @machine.is_halted { @machine.has_answer_to((old @machine).program) }
   claim @machine.is_halted or @max_cycles == @machine.cycle
 
+  // All that can panic in these two is a count that reaches 2^63.
+  claim never panics except [Machine.tick, Tally.count]
+
   while not @is_over() { @machine.tick(event => @tally.count(event)) }
   proof halts_with_answer(@machine)
 }
