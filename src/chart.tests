@@ -31,6 +31,15 @@ test "an instruction that waits for room is still in its unit, and registers are
     """
 }
 
+test "the cells and labels widen for long addresses and many stages" {
+  // jump 1000; then halts; and at 1000, mul r1, r0, r0
+  code = hex.parse("300003e8 {"00000000 ".repeat(999)} 12100000")
+  lines = bands(code, "M........A")[0].lines()
+  expect lines[1].starts_with("10 A ↑ ")
+    and lines[1].ends_with(" 0           1000* 1000* 1000* 1000*")
+  expect lines[10] == " 1 M ↑ 0           1000        1001"
+}
+
 fn instruction_cell(place: Place) -> Text {
   if place.notes.first()?.strip_prefix("flushes ") is some(address) { return "{address}x" }
   climber = place.climber else return ""

@@ -83,6 +83,21 @@ fn without_padding(frame: Str) -> List<Text> {
   frame.trim_end().lines().map(line => line.words().list().join(" "))
 }
 
+// Returns the column of the falling stream in each stage's row.
+fn result_columns(frame: Str) -> List<Int> {
+  rows = frame.trim_end().lines()
+  rows[2..rows.size - 1].map(row => {
+    row.char_list().find_last_where(sign => sign is '↓' | '│')
+      else panic("each row has both streams")
+  })
+}
+
+test "the streams line up, however long the addresses and the instructions are" {
+  listing = each("", "3000000a {"00000000 ".repeat(9)} 21ffffff 01100001")
+  columns = result_columns(frame_at(each(1..12), listing, "A........M"))
+  expect columns.size == 10 and columns.min() == columns.max()
+}
+
 test "each frame says what the timed model did in that cycle" (seed: u64) {
   var rng = random.new(seed)
   code = model.random_program(edit rng)

@@ -174,6 +174,21 @@ test "rank lists the fastest arrangements and the slowest" with scenarios {
   })
 }
 
+test "rank lists ten unless it's told otherwise" with scenarios {
+  with_tool(() => {
+    expect run_command("rank -x - AM..", input: tiny).stdout
+      .ends_with("These are the fastest 10 of 12 arrangements, and the slowest.\n")
+  })
+}
+
+test "rank says so if even one arrangement was cut short" with scenarios {
+  with_tool(() => {
+    write_file("p", fibonacci)
+    expect run_command("rank -x p AAM... --top 1 --max-cycles 438").exit_code == 1
+    expect run_command("rank -x p AAM... --top 1 --max-cycles 439").exit_code == 0
+  })
+}
+
 test "a reader that goes away ends the tool with 141" with scenarios {
   with_tool(() => {
     write_file("p", tiny)

@@ -15,3 +15,11 @@ printf '\060\000\000\000' > forever.bin
 test "$("$PROGRAM" draw forever.bin AM 2> err | head -n 1)" = 'cycle 1'
 test ! -s err
 test "$("$PROGRAM" chart forever.bin AM | head -n 500 | wc -l)" -eq 500
+
+# Output that can't be written is reported.
+if [ -w /dev/full ]; then
+  code=0
+  "$PROGRAM" run program.bin AM > /dev/full 2> err || code=$?
+  test "$code" -eq 3
+  grep -q 'the output is incomplete' err
+fi
