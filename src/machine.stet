@@ -13,7 +13,7 @@ import ./placement { Placement }
 import ./program { Program }
 import ./route { is_on_route, nothing_out, route_ends }
 import ./stage { Signals, Stage, arbitrate, can_work, has_worked }
-import ./stores { is_memory_right, no_store_below }
+import ./stores { is_memory_right }
 import ./supply { Need, is_unmet, is_unmet_at }
 import ./units { Memory }
 
@@ -82,11 +82,9 @@ pub spec fn Machine.has_answer_to(self, program: Program) -> Bool {
 pub fn Machine.new(program: Program, take placement: Placement) -> Machine {
   claim result.program == program and result.pipeline.placement == placement
 
-  empty = Pipeline.new(placement)
-  proof nothing_out(empty.stages, empty.top())
   Machine {
     program,
-    pipeline: empty,
+    pipeline: Pipeline.new(placement),
     memory: Box.of([Word(0); 1 << 16]),
     plain: proof_only(Progress { count: 0, state: state_after(program, 0) }),
   }
@@ -158,7 +156,6 @@ fn Machine.move(edit self, report: fn(Event)) {
   var above = @pipeline.signals(@pipeline.top())
   @cross_top(above, report)
   for at in reverse 0..@pipeline.top() {
-    invariant @pipeline.placement == old @pipeline.placement
     invariant @ends() == (old self).ends_after_top()
     invariant above == (old @pipeline).signals(at)
     invariant every lower in 0..at { @pipeline.stages[lower] == (old @pipeline.stages)[lower] }

@@ -75,6 +75,6 @@ spec fn took_packet(before: Stage, packet: Packet, after: Stage) -> Bool {
 }
 
 // The stage holds what's left of this instruction and this packet, once they've been compared.
-pub spec fn has_met(holder: Stage, flight: Flight?, packet: Packet) -> Bool {
+spec fn has_met(holder: Stage, flight: Flight?, packet: Packet) -> Bool {
   holder.flight == flight_after(flight, packet) and holder.packet == packet_after(flight, packet)
 }

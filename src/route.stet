@@ -89,8 +89,6 @@ proof fn route_around(before: [Stage], after: [Stage], low: Int, high: Int) {
 // Nothing follows a halt.
 pub proof fn route_ends(stages: [Stage], fetcher: Address?) {
   claim is_on_route(stages, none, fetcher) == (fetcher is none and is_bare(stages, stages.size - 1))
-
-  nothing_out(stages, stages.size - 1)
 }
 
 pub spec fn is_bare(stages: [Stage], top: Int) -> Bool {

@@ -13,7 +13,7 @@ import ./stage { Stage, memory_after }
 import ./units { Memory, with_store }
 
 // The word that the nearest executed store put in `cell`, looking up from stage `from`.
-pub spec fn stored(stages: [Stage], from: Int, cell: Word) -> Word? {
+spec fn stored(stages: [Stage], from: Int, cell: Word) -> Word? {
   decreases stages.size - from
 
   if from < 0 or from >= stages.size { return none }
@@ -50,13 +50,13 @@ pub spec fn has_value(flight: Flight, loaded: Word) -> Bool {
     or flight.value == value_of(flight.instruction, flight.left else 0, flight.right else 0, loaded)
 }
 
-pub spec fn has_used_memory(holder: Stage) -> Bool {
+spec fn has_used_memory(holder: Stage) -> Bool {
   holder.flight is some(flight) and flight.is_executed and flight.needs_turn()
 }
 
 // A change to the stages from `low` up to `high` makes no difference above them. Below them, it
 // only shows where the nearest store is the one that `low` sees.
-pub proof fn stores_around(before: [Stage], after: [Stage], low: Int, high: Int) {
+proof fn stores_around(before: [Stage], after: [Stage], low: Int, high: Int) {
   require before.size == after.size, 0 <= low <= high < before.size
   require every at in 0..before.size { low <= at <= high or after[at] == before[at] }
   claim every at in high + 1..=before.size {
@@ -73,7 +73,7 @@ pub proof fn stores_around(before: [Stage], after: [Stage], low: Int, high: Int)
 }
 
 // Where no store below stage `from` has been executed, memory is as that stage sees it.
-pub proof fn no_store_below(stages: [Stage], from: Int) {
+proof fn no_store_below(stages: [Stage], from: Int) {
   require 0 <= from <= stages.size
   claim if every at in 0..from { not has_used_memory(stages[at]) } {
     every cell: Word { stored(stages, 0, cell) == stored(stages, from, cell) }

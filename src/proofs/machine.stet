@@ -7,7 +7,6 @@ pub proof fn halts_with_answer(machine: Machine) {
   claim machine.is_halted == machine.has_answer_to(machine.program)
 
   route_ends(machine.pipeline.stages, machine.next_address)
-  no_store_below(machine.pipeline.stages, machine.pipeline.stages.size)
 }
 
 // Something will leave this stage in the next cycle, or its unit will get on with an instruction.
