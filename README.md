@@ -109,25 +109,44 @@ passes every instruction. Each packet answers the two oldest. Two more things tr
   and each load, store or branch holds it up until that has been executed.
 
 ## What's proved
-These hold for every program and placement, and for any order of the pipeline's moves.
-- **Nothing passes uncompared.** A move takes one instruction or one packet to the next stage, where
-  it's compared with what's there. So the two never share a stage without having been compared.
+These hold for every program and placement, however long the run.
+- **Nothing passes uncompared.** Only one thing crosses between two stages in a cycle, and it's
+  compared with what it lands beside.
 - **Each operand comes from the latest earlier writer.** It's the value of the nearest instruction
   above that writes the register, or the register file's if there's none, and a retiring instruction
   writes its value there. Only an instruction that a redirect is about to flush is exempt.
 - **No instruction passes its last unit unexecuted.** Only a unit of the right kind executes it, and
   only once it has its operands.
+- **A unit computes what the table above says,** from the operands that the instruction holds, in the
+  table's number of cycles or as soon after as there's room. That's the value that it sends down.
 - **Memory is used in program order.** A load or a store only runs once every earlier load, store and
   branch has, and never while a redirect is coming down toward it.
-- No bytes can crash the loader, and a program that it accepts never jumps outside itself.
+- **A placement can't change the answer.** The registers are always those of a machine that runs one
+  instruction at a time, at some point in its run. A run only halts where that machine does, and
+  then it has the same registers and memory.
+- **Decisions are local.** What a stage holds after a cycle follows from how it and its two neighbors
+  began the cycle, by the three steps above, and for a load from memory. The fetcher's guesses and the
+  queue of requests follow their rules too. Together, these rules fix a run's time.
+- **The pipeline never deadlocks.** Whatever an instruction lacks is on its way or has been asked
+  for, unless it's about to be flushed, and something changes in every cycle until the halt.
+- **Running a program can't crash,** unless a count reaches 2^63. Drawing it is only tested.
+- No bytes can crash the loader. A program that it accepts has the fields that its bytes give, and
+  never jumps outside itself.
+
+The proofs start from a program's bytes and a list of units, and stop at the machine's state. They
+take the machine's meaning from src/meaning.stet, and a cycle's from src/clock.stet, src/meeting.stet
+and `has_worked` in src/stage.stet.
 
 ## What's only tested
-- That the units compute the right values, that the fetcher follows the program, and that the
-  pipeline never gets stuck. Random programs on random placements are compared, an instruction at a
-  time, with a plain machine that shares no code with the emulator.
-- That the clock lets only one thing cross between two stages in a cycle, and decides that from those
-  two stages alone. The same tests check each cycle.
-- The pictures, the counts, the ranking and the reading of hex.
-
-That nothing moves into a full place, or leaves a stage that isn't offering it, is checked on every
-move.
+- **That a run reaches its halt.** The proofs leave room for a pipeline that stays busy forever, as it
+  would if a wrong path's results could keep a redirect from the fetcher. The tests try wrong paths
+  that loop, random loops of 50 laps on up to 40 stages, a run of 393,217 instructions, and 1,000
+  stages.
+- That the proofs' rules are the ones on this page, that each opcode has the right number, and that a
+  run starts empty. Random programs on random placements are compared with two models that share no
+  code with the emulator: a plain machine for each instruction's values, and a timed one for where
+  everything is in each cycle.
+- The pictures and the counts. Every frame and chart cell of a random run is compared with the timed
+  model.
+- That the loader accepts every valid program, the reading of hex and of placements, the ranking, and
+  the exit codes.
