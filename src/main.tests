@@ -197,3 +197,12 @@ test "a reader that goes away ends the tool with 141" with scenarios {
     expect process.wait_for_exit(1m) == 141
   })
 }
+
+test "a program that's too long is refused without waiting for its end" with scenarios {
+  with_tool(() => {
+    process = start_command("run - AM")
+    process.type_bytes(List.filled(4 * 65536, u8(0)))
+    expect process.wait_for_exit(1m) == 2
+    expect process.stderr() == "counterflow: the program has more than 65535 instructions\n"
+  })
+}
