@@ -1,4 +1,5 @@
 // These tests run the real main on a simulated machine.
+import random
 import server/scenarios { CommandResult, run_command, start_command, write_file }
 
 fn with_tool(scene: fn()) { scenarios.run(main, autostart: false, scene) }
@@ -204,5 +205,39 @@ test "a program that's too long is refused without waiting for its end" with sce
     process.type_bytes(List.filled(4 * 65536, u8(0)))
     expect process.wait_for_exit(1m) == 2
     expect process.stderr() == "counterflow: the program has more than 65535 instructions\n"
+  })
+}
+
+// Writes the bytes in hex, with spaces, line breaks and comments between them.
+fn scattered_hex(edit rng: random.Rng, bytes: [u8]) -> List<u8> {
+  gaps: List<Str> = ["", "", "", " ", "\t", "\n", "\r\n", "# 00 é\n"]
+  var text = ""
+  for byte in bytes { text.add("{byte.hex(2)}{gaps[rng.below(gaps.size)]}") }
+  text.into_bytes()
+}
+
+// The input stays open, as an endless one does. So a command that gathers it all never answers.
+test "every command refuses its input as soon as no more of it could make a program" (seed: u64)
+    with scenarios {
+  var rng = random.new(seed)
+  commands: List<Str> = [
+    "list -", "run - AM", "draw - AM", "chart - AM", "compare - AM MA", "rank - AM.",
+  ]
+  command = commands[rng.below(commands.size)]
+  excess = List.filled(4 * 65535 + 1 + rng.below(9), u8(0))
+  before = scattered_hex(edit rng, excess[..rng.below(100)])
+  too_long = "the program has more than 65535 instructions"
+  not_hex = "line {before.count(byte => byte == '\n') + 1}: expected pairs of hex digits"
+  (flag, input, message): (Text, List<u8>, Text) = match rng.below(3) {
+    0 => ("", excess, too_long)
+    1 => ("-x", scattered_hex(edit rng, excess), too_long)
+    else => ("-x", before + [[u8(0), 'g', 0xff][rng.below(3)]], not_hex)
+  }
+
+  with_tool(() => {
+    process = start_command("{command} {flag}")
+    process.type_bytes(input)
+    expect process.wait_for_exit(1m) == 2
+    expect process.stdout() == "" and process.stderr() == refusal(message).stderr
   })
 }
