@@ -27,6 +27,8 @@ SPEC.md is a brief, so these were decided here.
   if the program only ran off its end. An empty program is just that halt.
 - A program has at most 65,535 instructions, so that every address fits in 16 bits. It's checked
   whole before it runs, so a bad instruction is refused even if it would never be reached.
+  Reading stops at the first byte too many, or the first mistake in hex, even if the input never ends.
+- A comment in hex runs to the next line feed. A carriage return alone doesn't end it.
 - The register file answers the two oldest requests in each packet, from the cycle after the fetch
   on. It still answers those of an instruction that was flushed, or that got its operand on the way.
 - An instruction asks for y before z, but a branch for x before y, and a store for y before x.

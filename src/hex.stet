@@ -2,25 +2,58 @@
 
 must only panic explicitly
 
-import codec
-
 pub data BadHex { line_number: Int }
 
 pub BadHex is Shown {
   fn text(self) -> Text { "line {@line_number}: expected pairs of hex digits" }
 }
 
-// Spaces may come between bytes but not inside one, and `#` starts a comment.
-pub fn parse(text: [u8]) -> List<u8> {
-  var bytes = List<u8>(), line_number = 0
-  for line in text.split('\n') {
-    line_number += 1
-    (code, _) = line.cut('#')
-    for word in code.words() {
-      bytes.append(codec.from_hex(word) else fail BadHex { line_number })
+// Spaces may come between bytes but not inside one, and `#` starts a comment. There's no limit to
+// either, so the text is read a character at a time, and none of it is kept.
+pub type Decoder { line_number: Int = 1, place: Place = :between_bytes }
+
+type Place = between_bytes | after_digit(Digit) | in_comment
+type Digit = Int where 0 <= it < 16
+
+pub fn Decoder.new() -> Decoder { Decoder {} }
+
+// Returns the byte that this character completes.
+pub fn Decoder.read(edit self, character: u8) -> u8? {
+  match @place {
+    :after_digit(high) => {
+      low = @digit_of(character)
+      @place = :between_bytes
+      return u8(16 * high + low)
     }
+    _ if character == '\n' => {
+      @line_number += 1
+      @place = :between_bytes
+    }
+    :between_bytes if character == '#' => @place = :in_comment
+    :between_bytes if not character.is_space() => @place = :after_digit(@digit_of(character))
+    :between_bytes | :in_comment => {}
   }
 
+  none
+}
+
+fn Decoder.digit_of(self, character: u8) -> Digit {
+  character.to_digit(16) else fail BadHex { line_number: @line_number }
+}
+
+// The text may not end in the middle of a byte.
+pub fn Decoder.finish(self) {
+  if @place is :after_digit(_) { fail BadHex { line_number: @line_number } }
+}
+
+// Reads a text that's in memory already.
+pub fn parse(text: [u8]) -> List<u8> {
+  var decoder = Decoder.new(), bytes = List<u8>()
+  for character in text {
+    if decoder.read(character) is some(byte) { bytes.push(byte) }
+  }
+
+  decoder.finish()
   bytes
 }
 

@@ -54,11 +54,22 @@ table Failure | exit_code: u8 {
 
 type Stopped { failure: Failure, message: Text }
 
+// The input may never end, so this stops as soon as it has more bytes than any program.
+fn read_bytes(file: cli.FileOrDash, is_hex: Bool) -> List<u8> {
+  var decoder = hex.Decoder.new(), bytes = List<u8>()
+  for chunk in io.reader_or_stdin(file.path()) {
+    for next in chunk {
+      bytes.push(if is_hex { decoder.read(next) else continue } else { next })
+      if bytes.size > program.max_bytes { return bytes }
+    }
+  }
+
+  decoder.finish()
+  bytes
+}
+
 fn read_program(file: cli.FileOrDash, is_hex: Bool) -> Program {
-  {
-    contents = io.reader_or_stdin(file.path()).read_all()
-    program.load(if is_hex { hex.parse(contents) } else { contents })
-  } catch e {
+  program.load(read_bytes(file, is_hex)) catch e {
     fail Stopped { failure: :bad_input, message: "{e}" }
   }
 }

@@ -30,7 +30,7 @@ test "a program may be written in hex" with scenarios {
   with_tool(() => {
     expect run_command("list --hex -", input: "01 10 0005 # five\n")
       == CommandResult { stdout: "0  set r1, 5\n" }
-    expect run_command("-x list -", input: "\nhalt")
+    expect run_command("-x list -", input: each("\nhalt", "00000000\n0"))
       == refusal("line 2: expected pairs of hex digits")
   })
 }

@@ -6,6 +6,7 @@ import ./instruction { Address, Instruction, Malformed, decode, instruction_size
 
 // The address just past the last instruction has to fit in 16 bits too.
 const max_instructions = 65535
+pub const max_bytes = max_instructions * instruction_size
 
 pub type Program { pub readonly instructions: List<Instruction> }
   where instructions.size <= max_instructions
@@ -50,9 +51,9 @@ pub fn load(bytes: [u8]) -> Program {
     }
   }
 
+  if bytes.size > max_bytes { fail Invalid.too_long }
   if bytes.size % instruction_size != 0 { fail Invalid.partial_instruction(bytes.size) }
   count = bytes.size / instruction_size
-  if count > max_instructions { fail Invalid.too_long }
 
   var instructions = List<Instruction>()
   for address in 0..count {

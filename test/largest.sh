@@ -25,3 +25,14 @@ code=0
 "$PROGRAM" run -x longest.hex AM 2> err || code=$?
 test "$code" -eq 2
 grep -q 'more than 65535 instructions' err
+
+# An input that never ends is refused too, whether it's a device or a pipe.
+code=0
+timeout 5 "$PROGRAM" list /dev/zero 2> err || code=$?
+test "$code" -eq 2
+grep -q 'more than 65535 instructions' err
+
+code=0
+yes 00 | timeout 5 "$PROGRAM" list -x - 2> err || code=$?
+test "$code" -eq 2
+grep -q 'more than 65535 instructions' err
