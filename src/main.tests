@@ -241,3 +241,18 @@ test "every command refuses its input as soon as no more of it could make a prog
     expect process.stdout() == "" and process.stderr() == refusal(message).stderr
   })
 }
+
+const squares: [u8] = embed "../examples/squares.hex"
+
+// Given the time, MAA... takes 293 cycles and AAM... takes 335.
+test "rank doesn't call an arrangement the slowest if it was cut short" with scenarios {
+  with_tool(() => {
+    write_file("p", squares)
+    rows =
+      run_command("rank -x p AAM... --top 1 --max-cycles 280").stdout.lines().map(row => "{row}")
+    expect rows[1].starts_with(".A..MA ") and rows[2].starts_with("MAA... ")
+    expect rows[3] == "These are the fastest 1 of 60 arrangements, and 1 that was cut short."
+    expect run_command("rank -x p AAM... --top 2 --max-cycles 100").stdout
+      .ends_with("These are 3 of 60 arrangements, which were all cut short.\n")
+  })
+}
