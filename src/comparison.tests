@@ -1,4 +1,6 @@
+import random
 import ./hex
+import ./model
 
 test "ranking in batches keeps what sorting everything would" {
   // set r1, 5; add r1, r1, r1; store r1, [r0+8]; load r2, [r0+8]; mul r2, r2, r1
@@ -9,4 +11,26 @@ test "ranking in batches keeps what sorting everything would" {
 
   expected = everything[..3] + everything.last_items(1)
   expect rank(loaded, stages, 3, none) == Ranking { tried: 11_550, timings: expected }
+}
+
+test "whatever the limit, the caption says just what runs with no limit bear out" (seed: u64) {
+  var rng = random.new(seed)
+  loaded = program.load(model.random_loop(edit rng, 2))
+  stages = Placement.read(model.random_placement(edit rng, 5)) else panic("it's valid")
+  truth = compare(loaded, stages.arrangements().list(), none)
+  top = 1 + rng.below(5)
+  limit = truth[rng.below(truth.size)].cycles - rng.below(2)
+  ranking = rank(loaded, stages, top, limit)
+  caption = ranking.caption()
+  if truth.size <= top + 1 {
+    expect caption.contains("all {truth.size} ") and ranking.timings.size == truth.size
+    return
+  }
+
+  // It names as many of the fastest as halted in time, and the slowest if that did too.
+  fastest = caption.cut_text("the fastest ").1?.words().first()?.to_int() else 0
+  expect ranking.timings[..fastest] == truth[..fastest]
+  expect fastest == min(top, truth.count(timing => timing.cycles <= limit))
+  if caption.contains("the slowest") { expect ranking.timings.last() == truth.last() }
+  expect caption.contains("the slowest") == truth.all(timing => timing.cycles <= limit)
 }
