@@ -41,6 +41,8 @@ SPEC.md is a brief, so these were decided here.
 - `stalls` counts a cycle for each instruction that waits at its last unit for an operand or the
   turn. `canceled` includes the results that were replaced. Both include work on wrong paths.
 - Placements that tie stay in the order given, which for `rank` is alphabetical, with the dot first.
+- Runs that reach `--max-cycles` come last, with `>` before their time. They all tie, so `rank` calls
+  none of them the fastest or the slowest.
 - The final state lists only the registers and words that aren't zero. After `--max-cycles`, memory
   may show a store that hasn't retired yet.
 - The exit code is 1 if a run reached `--max-cycles`, 2 for a bad command line or program, 3 if the

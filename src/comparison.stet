@@ -49,12 +49,24 @@ pub fn rank(program: Program, stages: Placement, top: Int, max_cycles: Int?) -> 
   }
 }
 
+// Runs that were cut short have no order among themselves, so none is called fastest or slowest.
 pub fn Ranking.caption(self) -> Text {
-  if @timings.size == @tried {
-    return "These are all {@tried.with_commas()} arrangements.\n"
+  listed = @timings.size
+  everything = "{@tried.with_commas()} arrangements"
+  if listed == @tried { return "These are all {everything}.\n" }
+
+  cut_short = @timings.count(timing => not timing.is_halted)
+  if cut_short == listed {
+    return "These are {listed} of {everything}, which were all cut short.\n"
   }
 
-  "These are the fastest {@timings.size - 1} of {@tried.with_commas()} arrangements, and the slowest.\n"
+  rest = match cut_short {
+    0 => "the slowest"
+    1 => "1 that was cut short"
+    else => "{cut_short} that were cut short"
+  }
+
+  "These are the fastest {listed - max(cut_short, 1)} of {everything}, and {rest}.\n"
 }
 
 const longest_bar = 30
