@@ -22,4 +22,8 @@ if [ -w /dev/full ]; then
   "$PROGRAM" run program.bin AM > /dev/full 2> err || code=$?
   test "$code" -eq 3
   grep -q 'the output is incomplete' err
+
+  code=0
+  "$PROGRAM" --help > /dev/full 2> err || code=$?
+  test "$code" -eq 3
 fi
