@@ -16,14 +16,21 @@ test "$("$PROGRAM" draw forever.bin AM 2> err | head -n 1)" = 'cycle 1'
 test ! -s err
 test "$("$PROGRAM" chart forever.bin AM | head -n 500 | wc -l)" -eq 500
 
-# Output that can't be written is reported.
-if [ -w /dev/full ]; then
+# Output that can't be written is reported, by everything that prints.
+expect_lost_output() {
   code=0
-  "$PROGRAM" run program.bin AM > /dev/full 2> err || code=$?
-  test "$code" -eq 3
-  grep -q 'the output is incomplete' err
+  "$PROGRAM" "$@" > /dev/full 2> err || code=$?
+  if [ "$code" -ne 3 ] || ! grep -q 'the output is incomplete' err; then
+    echo "$* exited with $code, and said: $(cat err)"
+    exit 1
+  fi
+}
 
-  code=0
-  "$PROGRAM" --help > /dev/full 2> err || code=$?
-  test "$code" -eq 3
+if [ -w /dev/full ]; then
+  expect_lost_output list program.bin
+  for command in run draw chart compare rank; do expect_lost_output $command program.bin AM; done
+  for command in '' list run draw chart compare rank; do
+    expect_lost_output $command --help
+    expect_lost_output $command -h
+  done
 fi
