@@ -148,12 +148,22 @@ fn perform(options: Options) {
   }
 }
 
-fn main() -> u8 {
-  options = cli.read<Options>("counterflow") catch e { return cli.report(e) }
-  perform(options) catch e {
-    if e.failure is :reader_left { return e.failure.exit_code }
-    return io.report(e.failure.exit_code, "counterflow: {system.unquoted_line(e.message)}")
+fn obey_command_line() -> u8 {
+  options = cli.read<Options>("counterflow", prints_help: false) catch e {
+    if e.reason is not :help { return cli.report(e) }
+
+    // The library would print this too, but with the wrong exit code if it was lost.
+    print(e.help.map(line => "{line}\n").join(""))
+    return 0
   }
 
+  perform(options)
   0
+}
+
+fn main() -> u8 {
+  obey_command_line() catch e {
+    if e.failure is :reader_left { return e.failure.exit_code }
+    io.report(e.failure.exit_code, "counterflow: {system.unquoted_line(e.message)}")
+  }
 }

@@ -256,3 +256,11 @@ test "rank doesn't call an arrangement the slowest if it was cut short" with sce
       .ends_with("These are 3 of 60 arrangements, which were all cut short.\n")
   })
 }
+
+test "the help goes to standard output" with scenarios {
+  with_tool(() => {
+    ran = run_command("draw --help")
+    expect ran.stdout.starts_with("usage: counterflow draw [options] PROGRAM PLACEMENT\ndraw the ")
+    expect ran.exit_code == 0 and ran.stderr == ""
+  })
+}
