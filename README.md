@@ -130,8 +130,8 @@ These hold for every program and placement, however long the run.
 - **The pipeline never deadlocks.** Whatever an instruction lacks is on its way or has been asked
   for, unless it's about to be flushed, and something changes in every cycle until the halt.
 - **Running a program can't crash,** unless a count reaches 2^63. Drawing it is only tested.
-- No bytes can crash the loader. A program that it accepts has the fields that its bytes give, and
-  never jumps outside itself.
+- **The loader accepts just the valid programs,** and no bytes can crash it. A program that it accepts
+  has the fields that its bytes give, and never jumps outside itself.
 
 The proofs start from a program's bytes and a list of units, and stop at the machine's state. They
 take the machine's meaning from src/meaning.stet, and a cycle's from src/clock.stet, src/meeting.stet
@@ -148,5 +148,4 @@ and `has_worked` in src/stage.stet.
   everything is in each cycle.
 - The pictures and the counts. Every frame and chart cell of a random run is compared with the timed
   model.
-- That the loader accepts every valid program, the reading of hex and of placements, the ranking, and
-  the exit codes.
+- The reading of files, hex and placements, the ranking, and the exit codes.

@@ -82,8 +82,22 @@ pub spec fn is_read_from(decoded: Instruction, bytes: [u8]) -> Bool {
   }
 }
 
+// These four bytes have one of README.md's opcodes, and nothing in the fields that it doesn't use.
+pub spec fn is_instruction(bytes: [u8]) -> Bool {
+  [code, registers, high, low] = bytes else return false
+  match code {
+    0x00 => registers == 0 and high == 0 and low == 0
+    0x01 => registers % 16 == 0
+    0x10..=0x17 => high == 0 and low < 16
+    0x30 => registers == 0
+    0x02 | 0x20 | 0x21 | 0x31..=0x33 => true
+    else => false
+  }
+}
+
 pub fn decode(bytes: [u8]) -> Instruction {
   require bytes.size == instruction_size
+  claim succeeds == is_instruction(bytes)
   claim if succeeds { is_read_from(result, bytes) }
 
   opcode =

@@ -2,7 +2,9 @@
 
 must not panic
 
-import ./instruction { Address, Instruction, Malformed, decode, instruction_size, is_read_from }
+import ./instruction {
+  Address, Instruction, Malformed, decode, instruction_size, is_instruction, is_read_from,
+}
 
 // The address just past the last instruction has to fit in 16 bits too.
 const max_instructions = 65535
@@ -36,18 +38,29 @@ pub Invalid is Shown {
   }
 }
 
+// These bytes are an instruction. If it's a jump or a branch, it lands on one of the program's
+// `count` instructions, or just past the last one.
+spec fn is_allowed(bytes: [u8], count: Int) -> Bool {
+  [code, _, high, low] = bytes else return false
+  is_instruction(bytes) and (code is not 0x30..=0x33 or 256 * high + low <= count)
+}
+
 pub fn load(bytes: [u8]) -> Program {
   claim never panics
+  claim succeeds
+    == (bytes.size % 4 == 0
+      and bytes.size / 4 <= 65_535
+      and every at in 0..bytes.size / 4 { is_allowed(bytes[4 * at..4 * at + 4], bytes.size / 4) })
   claim if succeeds {
     bytes.size == 4 * result.instructions.size and every at, loaded in result.instructions {
       is_read_from(loaded, bytes[4 * at..4 * at + 4])
     }
   }
 
-  // A jump lands on an instruction, or just past the last one.
+  // No jump leaves the program.
   claim if succeeds {
     every loaded in result.instructions {
-      if loaded.destination() is some(to) { to <= result.instructions.size }
+      if loaded.opcode is :jump | :jeq | :jne | :jlt { loaded.number <= result.instructions.size }
     }
   }
 
