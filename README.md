@@ -126,7 +126,8 @@ These hold for every program and placement, however long the run.
   then it has the same registers and memory.
 - **Decisions are local.** What a stage holds after a cycle follows from how it and its two neighbors
   began the cycle, by the three steps above, and for a load from memory. The fetcher's guesses and the
-  queue of requests follow their rules too. Together, these rules fix a run's time.
+  queue of requests follow their rules too. A run starts empty, and no cycle follows its halt.
+  Together, these rules fix a run's time.
 - **The pipeline never deadlocks.** Whatever an instruction lacks is on its way or has been asked
   for, unless it's about to be flushed, and something changes in every cycle until the halt.
 - **Running a program can't crash,** unless a count reaches 2^63. Drawing it is only tested.
@@ -142,10 +143,10 @@ and `has_worked` in src/stage.stet.
   would if a wrong path's results could keep a redirect from the fetcher. The tests try wrong paths
   that loop, random loops of 50 laps on up to 40 stages, a run of 393,217 instructions, and 1,000
   stages.
-- That the proofs' rules are the ones on this page, that each opcode has the right number, and that a
-  run starts empty. Random programs on random placements are compared with two models that share no
-  code with the emulator: a plain machine for each instruction's values, and a timed one for where
-  everything is in each cycle.
+- That the proofs' rules are the ones on this page, and that each opcode has the right number.
+  Random programs on random placements are compared with two models that share no code with the
+  emulator: a plain machine for each instruction's values, and a timed one for where everything is
+  in each cycle.
 - The pictures and the counts. Every frame and chart cell of a random run is compared with the timed
   model.
 - The reading of files, hex and placements, the ranking, and the exit codes.

@@ -79,8 +79,18 @@ pub spec fn Machine.has_answer_to(self, program: Program) -> Bool {
     and every cell: Word { @memory[cell] == plain.memory[cell] }
 }
 
+// No cycle has run, and nothing has been fetched, asked for or retired.
+pub spec fn Machine.is_start_of(self, program: Program, placement: Placement) -> Bool {
+  @program == program
+    and @pipeline.placement == placement
+    and @cycle == 0
+    and @plain.count == 0
+    and @ends() == Ends { fetcher: 0, queue: [], is_turn_asked: false }
+    and every holder in @pipeline.stages { holder.flight is none and holder.packet == Packet {} }
+}
+
 pub fn Machine.new(program: Program, take placement: Placement) -> Machine {
-  claim result.program == program and result.pipeline.placement == placement
+  claim result.is_start_of(program, placement)
 
   Machine {
     program,
@@ -125,8 +135,13 @@ spec fn Machine.ends_after_top(self) -> Ends {
 
 spec fn Machine.next_ends(self) -> Ends { @ends_after_top().after_bottom(@view(-1), @view(0)) }
 
+// All that a run counts goes through here, so that its claims can allow this overflow and no other.
+pub fn one_more(count: Int) -> Int { count + 1 }
+
 // Runs one cycle. First things move, and are compared where they land. Then the units work.
 pub fn Machine.tick(edit self, report: fn(Event)) {
+  proved require not @is_halted  // So the finishing time is the cycle in which the halt retires.
+
   // What a stage ends up with depends only on how it and its two neighbors began, and on memory.
   claim every at, after in @pipeline.stages {
     any moved: Stage {
@@ -137,11 +152,13 @@ pub fn Machine.tick(edit self, report: fn(Event)) {
 
   claim @ends() == (old self).next_ends()
 
-  // It never stands still before it has halted.
-  claim old @is_halted or @pipeline.stages != old @pipeline.stages or @ends() != (old self).ends()
+  claim @program == old @program and @pipeline.placement == old @pipeline.placement
+
+  // It never stands still.
+  claim @pipeline.stages != old @pipeline.stages or @ends() != (old self).ends()
   claim @cycle == old @cycle + 1
 
-  @cycle += 1
+  @cycle = one_more(@cycle)
   proof something_can_happen(self)
   @move(report)
   @work(report)

@@ -1,6 +1,6 @@
 // One run of a program on a placement, with counts of what happened on the way.
 
-import ./machine { Event, Machine, halts_with_answer }
+import ./machine { Event, Machine, halts_with_answer, one_more }
 import ./placement { Placement }
 import ./program { Program }
 
@@ -13,10 +13,10 @@ pub data Tally {
 
 inline fn Tally.count(edit self, event: Event) {
   match event {
-    :retired(_) => @retired += 1
-    :in_stage(_, :flushed(_)) => @flushed += 1
-    :in_stage(_, :canceled(_) | :replaced(_, _)) => @canceled += 1
-    :in_stage(_, :stalled) => @stalls += 1
+    :retired(_) => @retired = one_more(@retired)
+    :in_stage(_, :flushed(_)) => @flushed = one_more(@flushed)
+    :in_stage(_, :canceled(_) | :replaced(_, _)) => @canceled = one_more(@canceled)
+    :in_stage(_, :stalled) => @stalls = one_more(@stalls)
     else => {}
   }
 }
@@ -24,6 +24,9 @@ inline fn Tally.count(edit self, event: Event) {
 pub type Run { pub readonly machine: Machine, pub readonly tally: Tally, max_cycles: Int? }
 
 pub fn Run.new(program: Program, take placement: Placement, max_cycles: Int?) -> Run {
+  claim result.machine.is_start_of(program, placement) and result.max_cycles == max_cycles
+  claim never panics
+
   Run { machine: Machine.new(program, placement), tally: Tally {}, max_cycles }
 }
 
@@ -31,6 +34,8 @@ pub fn Run.is_over(self) -> Bool { @machine.is_halted or @max_cycles == @machine
 
 // Runs one cycle, and returns what happened in it.
 pub fn Run.step(edit self) -> List<Event> {
+  proved require not @is_over()
+
   var events = List<Event>()
   @machine.tick(event => events.push(event))
   for event in events { @tally.count(event) }
@@ -41,9 +46,7 @@ pub fn Run.finish(edit self) {
   // Whatever the placement, a run that halts has the answer of one instruction at a time.
   claim if @machine.is_halted { @machine.has_answer_to((old @machine).program) }
   claim @machine.is_halted or @max_cycles == @machine.cycle
-
-  // All that can panic in these two is a count that reaches 2^63.
-  claim never panics except [Machine.tick, Tally.count]
+  claim never panics except [one_more]
 
   while not @is_over() { @machine.tick(event => @tally.count(event)) }
   proof halts_with_answer(@machine)
