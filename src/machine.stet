@@ -1,13 +1,17 @@
 // The whole machine: a fetcher below the pipeline, the register file's queue above it, and a clock.
 
-part proofs/machine
+part proofs/machine, proofs/progress
 
 import ./clock { Ends, View, has_half_moved, falls, has_moved, rises, view_of, with_request }
 import ./flight { Binding, Flight, Packet }
 import ./instruction { Address, Register, Unit, Word }
+import ./jam {
+  StageCycle, delay, entry_weight, flow, is_risky, is_safe, load, longest_hold, makes_no_risk,
+  next_delay, pays_for_fetch, pays_for_packet, straight_run,
+}
 import ./meaning { State, instruction_in, state_after, step }
 import ./moves { is_move }
-import ./operands { is_in_order_from }
+import ./operands { is_in_order_from, is_turn_due }
 import ./pipeline { Pipeline }
 import ./placement { Placement }
 import ./program { Program }
