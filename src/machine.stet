@@ -49,35 +49,33 @@ pub type Machine {
   pub readonly program: read Program,
   pub readonly pipeline: Pipeline,
   pub readonly memory: Box<Memory>,
-  pub readonly cycle: Int = 0,  // This is how many cycles have run.
+  pub readonly cycle: Int = 0,    // This is how many cycles have run.
+  pub readonly retired: Int = 0,  // This counts instructions, including the halt.
   pub readonly is_halted: Bool = false,
   // This is none after a halt, which may turn out to be on a wrong path.
   next_address: Address? = 0,
   requests: Requests = Requests {},
-  plain: ProofOnly<Progress>,
+  plain: ProofOnly<State>,
 }
   // The register file is the plain machine's, after as many instructions as have retired.
-  claim @plain.count >= 0 and @plain.state == state_after(@program, @plain.count)
-  claim @pipeline.registers == @plain.state.registers
-  claim @is_halted == (@plain.state.next is none)
+  claim @retired >= 0 and @plain == state_after(@program, @retired)
+  claim @pipeline.registers == @plain.registers
+  claim @is_halted == (@plain.next is none)
   // The instructions behind those are the program's, in its order.
-  claim is_on_route(@pipeline.stages, @plain.state.next, @next_address)
+  claim is_on_route(@pipeline.stages, @plain.next, @next_address)
   claim every at in 0..@pipeline.stages.size {
     if @pipeline.stages[at].flight is some(flight) {
       flight.instruction == instruction_in(@program, flight.address)
     }
   }
   // Memory is the plain machine's too, but for the stores that have yet to retire.
-  claim is_memory_right(@pipeline.stages, @plain.state.memory, @memory)
+  claim is_memory_right(@pipeline.stages, @plain.memory, @memory)
   // Whatever an instruction lacks is on its way, or has been asked for.
   claim every need: Need { not is_unmet(@pipeline.stages, need) or @requests.has(need) }
 
-// How many instructions have retired, and the state that a plain machine is in after as many.
-spec data Progress { count: Int, state: State }
-
 // Running the program one instruction at a time reaches a halt, with these registers and memory.
 pub spec fn Machine.has_answer_to(self, program: Program) -> Bool {
-  plain = state_after(program, @plain.count)
+  plain = state_after(program, @retired)
   plain.next is none
     and @pipeline.registers == plain.registers
     and every cell: Word { @memory[cell] == plain.memory[cell] }
@@ -88,7 +86,7 @@ pub spec fn Machine.is_start_of(self, program: Program, placement: Placement) ->
   @program == program
     and @pipeline.placement == placement
     and @cycle == 0
-    and @plain.count == 0
+    and @retired == 0
     and @ends() == Ends { fetcher: 0, queue: [], is_turn_asked: false }
     and every holder in @pipeline.stages { holder.flight is none and holder.packet == Packet {} }
 }
@@ -100,7 +98,7 @@ pub fn Machine.new(program: Program, take placement: Placement) -> Machine {
     program,
     pipeline: Pipeline.new(placement),
     memory: Box.of([Word(0); 1 << 16]),
-    plain: proof_only(Progress { count: 0, state: state_after(program, 0) }),
+    plain: proof_only(state_after(program, 0)),
   }
 }
 
@@ -139,6 +137,10 @@ spec fn Machine.ends_after_top(self) -> Ends {
 
 spec fn Machine.next_ends(self) -> Ends { @ends_after_top().after_bottom(@view(-1), @view(0)) }
 
+spec fn Machine.next_retired(self) -> Int {
+  if rises(@view(@pipeline.top()), @view(@pipeline.top() + 1)) { @retired + 1 } else { @retired }
+}
+
 // All that a run counts goes through here, so that its claims can allow this overflow and no other.
 pub fn one_more(count: Int) -> Int { count + 1 }
 
@@ -161,6 +163,7 @@ pub fn Machine.tick(edit self, report: fn(Event)) {
   // It never stands still.
   claim @pipeline.stages != old @pipeline.stages or @ends() != (old self).ends()
   claim @cycle == old @cycle + 1
+  claim @retired == (old self).next_retired()
 
   @cycle = one_more(@cycle)
   proof something_can_happen(self)
@@ -170,7 +173,7 @@ pub fn Machine.tick(edit self, report: fn(Event)) {
 
 fn Machine.move(edit self, report: fn(Event)) {
   claim every at, moved in @pipeline.stages { (old self).moves_to(at, moved) }
-  claim @ends() == (old self).next_ends()
+  claim @ends() == (old self).next_ends() and @retired == (old self).next_retired()
 
   // A stage's signals are read before anything enters or leaves it. So each crossing is decided
   // from how its two sides began the cycle, as if all were decided at once.
@@ -208,7 +211,7 @@ fn Machine.cross_top(edit self, top: Signals, report: fn(Event)) {
     @pipeline.stages[@pipeline.top()],
   )
   claim every at in 0..@pipeline.top() { @pipeline.stages[at] == (old @pipeline.stages)[at] }
-  claim @ends() == (old self).ends_after_top()
+  claim @ends() == (old self).ends_after_top() and @retired == (old self).next_retired()
 
   has_answer = @requests.turn or not @requests.registers.is_empty()
   match arbitrate(top, Signals {
@@ -271,10 +274,11 @@ fn Machine.raise(edit self, from: Size, report: fn(Event)) {
 }
 
 fn Machine.retire(edit self, report: fn(Event)) {
-  retired = @pipeline.retire()
-  if retired.instruction.opcode is :halt { @is_halted = true }
-  @plain = proof_only(Progress { count: @plain.count + 1, state: step(@program, @plain.state) })
-  report(:retired(retired))
+  oldest = @pipeline.retire()
+  if oldest.instruction.opcode is :halt { @is_halted = true }
+  @retired = one_more(@retired)
+  @plain = proof_only(step(@program, @plain))
+  report(:retired(oldest))
 }
 
 fn Machine.answer(edit self, report: fn(Event)) {

@@ -5,7 +5,6 @@ import ./placement { Placement }
 import ./program { Program }
 
 pub data Tally {
-  retired: Int = 0,
   flushed: Int = 0,
   canceled: Int = 0,  // This includes the results that were replaced.
   stalls: Int = 0,    // Each instruction adds one for each cycle that it waits at its last unit.
@@ -13,7 +12,6 @@ pub data Tally {
 
 inline fn Tally.count(edit self, event: Event) {
   match event {
-    :retired(_) => @retired = one_more(@retired)
     :in_stage(_, :flushed(_)) => @flushed = one_more(@flushed)
     :in_stage(_, :canceled(_) | :replaced(_, _)) => @canceled = one_more(@canceled)
     :in_stage(_, :stalled) => @stalls = one_more(@stalls)
@@ -56,7 +54,7 @@ pub fn Run.summary(self) -> Text {
   ending = if @machine.is_halted { "halted" } else { "was still running" }
   lines: List<Text> = [
     "{@machine.pipeline.placement} {ending} after {@machine.cycle.with_noun("cycle", "cycles")}",
-    "instructions: {@tally.retired} retired, {@tally.flushed} flushed",
+    "instructions: {@machine.retired} retired, {@tally.flushed} flushed",
     "results canceled: {@tally.canceled}",
     "stalls: {@tally.stalls}",
     "registers: {nonzero_words(@machine.pipeline.registers, number => "r{number}")}",

@@ -19,9 +19,9 @@ fn bundle_of(packet: Packet) -> Bundle {
   }
 }
 
-fn counts_of(tally: Tally) -> Counts {
-  Tally { retired, flushed, canceled, stalls } = tally
-  Counts { retired, flushed, canceled, stalls }
+fn counts_of(current: Run) -> Counts {
+  Tally { flushed, canceled, stalls } = current.tally
+  Counts { retired: current.machine.retired, flushed, canceled, stalls }
 }
 
 // After every cycle, each instruction and each result is where the timed model has it.
@@ -42,7 +42,7 @@ fn expect_same_timing(code: [u8], letters: Str, max_cycles: Int) {
       expect bundle_of(holder.packet) == place.bundle
     }
 
-    expect counts_of(drawn.tally) == slow.counts
+    expect counts_of(drawn) == slow.counts
   }
 
   // `run`, `compare` and `rank` don't go a step at a time.
@@ -82,7 +82,7 @@ fn expect_same_ending(code: [u8], letters: Str) {
   loaded = program.load(code)
   var current = Run.new(loaded, placed(letters), count * (10 * letters.size + 10))
   current.finish()
-  expect current.machine.is_halted and current.tally.retired == count
+  expect current.machine.is_halted and current.machine.retired == count
   expect current.machine.pipeline.registers.map(word => Int(word)) == plain.registers
   for cell, word in plain.memory { expect current.machine.memory[cell] == word }
 }
