@@ -128,8 +128,8 @@ These hold for every program and placement, however long the run.
   began the cycle, by the three steps above, and for a load from memory. The fetcher's guesses and the
   queue of requests follow their rules too. A run starts empty, and no cycle follows its halt.
   Together, these rules fix a run's time.
-- **The pipeline never deadlocks.** Whatever an instruction lacks is on its way or has been asked
-  for, unless it's about to be flushed, and something changes in every cycle until the halt.
+- **A program that halts does so on every placement,** since the next instruction always retires. The
+  pipeline can't deadlock, and a wrong path's results can't keep a redirect from the fetcher.
 - **Running a program can't crash,** unless a count reaches 2^63. Drawing it is only tested.
 - **The loader accepts just the valid programs,** and no bytes can crash it. A program that it accepts
   has the fields that its bytes give, and never jumps outside itself.
@@ -139,10 +139,9 @@ take the machine's meaning from src/meaning.stet, and a cycle's from src/clock.s
 and `has_worked` in src/stage.stet.
 
 ## What's only tested
-- **That a run reaches its halt.** The proofs leave room for a pipeline that stays busy forever, as it
-  would if a wrong path's results could keep a redirect from the fetcher. The tests try wrong paths
-  that loop, random loops of 50 laps on up to 40 stages, a run of 393,217 instructions, and 1,000
-  stages.
+- **That the next instruction retires soon.** The proof gives no useful limit. The tests allow about
+  ten cycles a stage, and try wrong paths that loop, random loops of 50 laps on up to 40 stages, a run
+  of 393,217 instructions, and 1,000 stages.
 - That the proofs' rules are the ones on this page, and that each opcode has the right number.
   Random programs on random placements are compared with two models that share no code with the
   emulator: a plain machine for each instruction's values, and a timed one for where everything is

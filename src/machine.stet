@@ -3,6 +3,9 @@
 part proofs/machine, proofs/progress
 
 import ./clock { Ends, View, has_half_moved, falls, has_moved, rises, view_of, with_request }
+import ./distance {
+  carrier, first_need, front, gets_on_or_waits, queue_moves_up, requests_ahead, work_left,
+}
 import ./flight { Binding, Flight, Packet }
 import ./instruction { Address, Register, Unit, Word }
 import ./jam {
@@ -18,7 +21,7 @@ import ./program { Program }
 import ./route { is_on_route, nothing_out, route_ends }
 import ./stage { Signals, Stage, arbitrate, can_work, has_worked }
 import ./stores { is_memory_right }
-import ./supply { Need, is_unmet, is_unmet_at }
+import ./supply { Need, carries, is_unmet, is_unmet_at, lacks }
 import ./units { Memory }
 
 pub type Event =
@@ -165,10 +168,16 @@ pub fn Machine.tick(edit self, report: fn(Event)) {
   claim @cycle == old @cycle + 1
   claim @retired == (old self).next_retired()
 
+  // Unless an instruction retires, the next one comes closer to it.
+  claim @retired > old @retired or @distance() < (old self).distance()
+
   @cycle = one_more(@cycle)
   proof something_can_happen(self)
+  spec before = self
   @move(report)
+  spec moved = @pipeline.stages
   @work(report)
+  proof comes_closer(before, moved, self)
 }
 
 fn Machine.move(edit self, report: fn(Event)) {

@@ -44,10 +44,31 @@ pub fn Run.finish(edit self) {
   // Whatever the placement, a run that halts has the answer of one instruction at a time.
   claim if @machine.is_halted { @machine.has_answer_to((old @machine).program) }
   claim @machine.is_halted or @max_cycles == @machine.cycle
+  claim @max_cycles == old @max_cycles
+  claim @machine.pipeline.placement == (old @machine).pipeline.placement
   claim never panics except [one_more]
 
-  while not @is_over() { @machine.tick(event => @tally.count(event)) }
+  while not @is_over() { @retire_next() }
   proof halts_with_answer(@machine)
+}
+
+// The next instruction always retires. So a program that halts does so on every placement.
+fn Run.retire_next(edit self) {
+  claim terminates
+  claim @is_over() or @machine.retired == old @machine.retired + 1
+
+  goal = one_more(@machine.retired)
+  while not @is_over() and @machine.retired < goal {
+    decreases (
+      goal - @machine.retired,
+      @machine.distance().0,
+      @machine.distance().1,
+      @machine.distance().2,
+      @machine.distance().3,
+    )
+
+    @machine.tick(event => @tally.count(event))
+  }
 }
 
 pub fn Run.summary(self) -> Text {
