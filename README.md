@@ -142,6 +142,7 @@ and `has_worked` in src/stage.stet.
 - **That the next instruction retires soon.** The proof gives no useful limit. The tests allow about
   ten cycles a stage, and try wrong paths that loop, random loops of 50 laps on up to 40 stages, a run
   of 393,217 instructions, and 1,000 stages.
+- That an instruction that's about to be flushed has the right operands too, for the path that it's on.
 - That the proofs' rules are the ones on this page, and that each opcode has the right number.
   Random programs on random placements are compared with two models that share no code with the
   emulator: a plain machine for each instruction's values, and a timed one for where everything is

@@ -246,3 +246,65 @@ test "a store behind a slow branch waits to learn that it's on a wrong path" {
     expect_same_as_model(code, arrangement.text())
   }
 }
+
+// One fetch of an instruction. A writer is a position among the fetches, or none if there's none.
+data Fetch { target: Register?, left_writer: Int?, right_writer: Int?, value: Word? = none }
+
+// `path` has the fetches that led up to this one, and `turning` the branches among them whose
+// redirects are still coming down.
+data History { fetches: List<Fetch> = [], path: List<Int> = [], turning: List<Int> = [] }
+
+fn History.writer_of(self, source: Register?) -> Int? {
+  register = try source
+  @path.last_where(earlier => @fetches[earlier].target == register)
+}
+
+fn History.follow_fetcher(edit self, loaded: Program, event: Event) {
+  if event is :fetched(address) {
+    fetched = loaded.instruction_at(address)
+    @fetches.push(Fetch {
+      target: fetched.target,
+      left_writer: @writer_of(fetched.left),
+      right_writer: @writer_of(fetched.right),
+    })
+
+    @path.push(@fetches.size - 1)
+  } else if event is :redirected(_) {
+    branch = @turning.max() else panic("a redirect comes from a branch")
+    @turning.retain(other => other != branch)
+    @path.retain(earlier => earlier <= branch)
+  }
+}
+
+fn History.expect_from(self, writer: Int?, operand: Word?) {
+  if operand is none { return }
+  expect operand == if writer is some(at) { @fetches[at].value } else { 0 }
+}
+
+// The proof leaves out an instruction that's about to be flushed, but the pictures show its
+// operands.
+test "on a wrong path too, each operand is from the latest earlier writer" (seed: u64) {
+  var rng = random.new(seed)
+  loaded = program.load(model.random_loop(edit rng, 5))
+  var machine = Machine.new(loaded, placed(model.random_placement(edit rng, 40)))
+  var history = History {}, in_stage = List<Int?>.filled(machine.pipeline.stages.size, none)
+  while not machine.is_halted and machine.cycle < 1000 {
+    machine.tick(event => history.follow_fetcher(loaded, event))
+
+    // A stage keeps its instruction, or if it had none, takes the one below.
+    stages = machine.pipeline.stages
+    in_stage = List.filled_by(stages.size, at => {
+      below = if at == 0 { history.path.last() } else { in_stage[at - 1] }
+      if stages[at].flight is none { none } else { in_stage[at] else below }
+    })
+
+    for at, holder in stages {
+      flight = holder.flight else continue
+      fetch = in_stage[at] else panic("every instruction was fetched")
+      history.expect_from(history.fetches[fetch].left_writer, flight.left)
+      history.expect_from(history.fetches[fetch].right_writer, flight.right)
+      if flight.is_executed { history.fetches[fetch].value = flight.value }
+      if holder.packet.redirect is not none { history.turning.push_unique(fetch) }
+    }
+  }
+}
