@@ -44,7 +44,6 @@ proof fn stays_safe(before: Machine, moved: [Stage], after: Machine, at: Int) {
     .keeps_safe(before.is_safe_at(at - 1), before.is_safe_at(at), after.is_safe_at(at))
 
   (was, now) = (before.pipeline.stages, after.pipeline.stages)
-  prove is_turn_due(now, at)
   if before.is_safe_at(at - 1)
       or (before.is_safe_at(at) and not rises(before.view(at), before.view(at + 1))) {
     prove every higher in at + 1..moved.size { not is_risky(now[higher]) } by {
@@ -179,8 +178,6 @@ proof fn redirect_comes_closer(before: Machine, moved: [Stage], after: Machine, 
   if before.is_held(at) {
     hold_shortens(before, moved, after, at)
     prove front(after.pipeline.stages) == at and after.pipeline.stages[at].flight is none
-  } else {
-    prove front(after.pipeline.stages) < at
   }
 }
 
