@@ -12,6 +12,11 @@ SPEC.md is a brief, so these were decided here.
   its own in that place. Otherwise a later instruction that had asked for the register would starve.
 - **May there be several units of a kind?** Yes, since the spec speaks of the last one. A stage has
   at most one unit, and a placement needs at least one of each kind.
+- **Should a carriage return alone end a comment in hex?** Only a line feed does. So in a file with
+  the old Mac line endings, the first comment hides the rest of the program, with no warning.
+- **Should `rank` refuse a placement that has too many orders?** It tries them all, and prints nothing
+  until it's done. That's 900,900 runs for `AAAAMMMM........`, and nearly 10 billion for ten of each kind of
+  unit among 25 stages.
 
 ## What must always hold
 1. An instruction and a result never pass each other without being compared.
@@ -28,7 +33,6 @@ SPEC.md is a brief, so these were decided here.
 - A program has at most 65,535 instructions, so that every address fits in 16 bits. It's checked
   whole before it runs, so a bad instruction is refused even if it would never be reached.
   Reading stops at the first byte too many, or the first mistake in hex, even if the input never ends.
-- A comment in hex runs to the next line feed. A carriage return alone doesn't end it.
 - The register file answers the two oldest requests in each packet, from the cycle after the fetch
   on. It still answers those of an instruction that was flushed, or that got its operand on the way.
 - An instruction asks for y before z, but a branch for x before y, and a store for y before x.
@@ -40,6 +44,7 @@ SPEC.md is a brief, so these were decided here.
 - A branch to itself counts as a branch backward.
 - `stalls` counts a cycle for each instruction that waits at its last unit for an operand or the
   turn. `canceled` includes the results that were replaced. Both include work on wrong paths.
+- `chart` leaves out a turn that travels with a redirect, since nothing can take it. `draw` shows it.
 - Placements that tie stay in the order given, which for `rank` is alphabetical, with the dot first.
 - Runs that reach `--max-cycles` come last, with `>` before their time. They all tie, so `rank` calls
   none of them the fastest or the slowest.

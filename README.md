@@ -129,8 +129,10 @@ These hold for every program and placement, however long the run.
   queue of requests follow their rules too. A run starts empty, and no cycle follows its halt.
   Together, these rules fix a run's time.
 - **A program that halts does so on every placement,** since the next instruction always retires. The
-  pipeline can't deadlock, and a wrong path's results can't keep a redirect from the fetcher.
-- **Running a program can't crash,** unless a count reaches 2^63. Drawing it is only tested.
+  pipeline can't deadlock, and a wrong path's results can't keep a redirect from the fetcher. That
+  each command keeps the clock going until the halt is only tested.
+- **Running a program can't crash,** unless a count reaches 2^63. Drawing it, and printing or
+  ranking its outcome, are only tested.
 - **The loader accepts just the valid programs,** and no bytes can crash it. A program that it accepts
   has the fields that its bytes give, and never jumps outside itself.
 
@@ -142,7 +144,7 @@ and `has_worked` in src/stage.stet.
 - **That the next instruction retires soon.** The proof gives no useful limit. The tests allow about
   ten cycles a stage, and try wrong paths that loop, random loops of 50 laps on up to 40 stages, a run
   of 393,217 instructions, and 1,000 stages.
-- That an instruction that's about to be flushed has the right operands too, for the path that it's on.
+- That an instruction that's about to be flushed has the right operands for the path that it's on.
 - That the proofs' rules are the ones on this page, and that each opcode has the right number.
   Random programs on random placements are compared with two models that share no code with the
   emulator: a plain machine for each instruction's values, and a timed one for where everything is

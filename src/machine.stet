@@ -14,7 +14,7 @@ import ./jam {
 }
 import ./meaning { State, instruction_in, state_after, step }
 import ./moves { is_move }
-import ./operands { is_in_order_from, is_turn_due }
+import ./operands { is_in_order_from }
 import ./pipeline { Pipeline }
 import ./placement { Placement }
 import ./program { Program }
@@ -160,7 +160,6 @@ pub fn Machine.tick(edit self, report: fn(Event)) {
   }
 
   claim @ends() == (old self).next_ends()
-
   claim @program == old @program and @pipeline.placement == old @pipeline.placement
 
   // It never stands still.
