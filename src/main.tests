@@ -264,3 +264,37 @@ test "the help goes to standard output" with scenarios {
     expect ran.exit_code == 0 and ran.stderr == ""
   })
 }
+
+test "a comment doesn't hide the rest of a file whose lines end in carriage returns"
+    with scenarios {
+  with_tool(() => {
+    write_file("p", fibonacci.replace("\n", "\r"))
+    expected = lines("""
+      ..AM halted after 201 cycles
+      instructions: 65 retired, 2 flushed
+      results canceled: 83
+      stalls: 20
+      registers: r1=10 r2=10 r3=144 r4=89
+      memory: [0]=1 [1]=1 [2]=2 [3]=3 [4]=5 [5]=8 [6]=13 [7]=21 [8]=34 [9]=55 [10]=89 [11]=144
+      """)
+    expect run_command("run -x p ..AM") == CommandResult { stdout: expected }
+  })
+}
+
+test "a program in hex may mix its line endings" with scenarios {
+  with_tool(() => {
+    mixed = "# five\r01 10 0005 # set\r\n10 11 0001 # double it\r"
+      + "21 10 0008 # store\n00 00 0000 # halt\r"
+    expected = lines("""
+      .A.M halted after 13 cycles
+      instructions: 4 retired, 0 flushed
+      results canceled: 4
+      stalls: 0
+      registers: r1=10
+      memory: [8]=10
+      """)
+    expect run_command("run -x - .A.M", input: mixed) == CommandResult { stdout: expected }
+    expect run_command("list -x -", input: "01 10 0005\r\n\r# a comment\n\rzz\r")
+      == refusal("line 5: expected pairs of hex digits")
+  })
+}
