@@ -10,7 +10,28 @@ pub BadHex is Shown {
 
 // Spaces may come between bytes but not inside one, and `#` starts a comment. There's no limit to
 // either, so the text is read a character at a time, and none of it is kept.
-pub type Decoder { line_number: Int = 1, place: Place = :between_bytes }
+pub type Decoder {
+  line_number: Int = 1,
+  place: Place = :between_bytes,
+  text: ProofOnly<List<u8>> = proof_only([]),  // all that has been read
+}
+  claim @line_number == 1 + count_line_endings(@text)
+
+  // A comment hides the rest of its own line, and nothing else.
+  claim (@place is :in_comment) == last_line(@text).has('#')
+
+// A line ends at a line feed, at a carriage return, or at the pair, which counts once.
+spec fn count_line_endings(text: [u8]) -> Int {
+  last = text.last() else return 0
+  before = text[..text.size - 1]
+  is_new = last == '\r' or (last == '\n' and before.last() != '\r')
+  count_line_endings(before) + if is_new { 1 } else { 0 }
+}
+
+spec fn last_line(text: [u8]) -> [u8] {
+  last = text.last() else return []
+  if last is '\r' | '\n' { [] } else { last_line(text[..text.size - 1]) + [last] }
+}
 
 type Place = between_bytes | after_digit(Digit) | in_comment
 type Digit = Int where 0 <= it < 16
@@ -19,11 +40,13 @@ pub fn Decoder.new() -> Decoder { Decoder {} }
 
 // Returns the byte that this character completes.
 pub fn Decoder.read(edit self, character: u8) -> u8? {
+  claim if succeeds { @text == old @text + [character] }
+
+  var completed: u8? = none
   match @place {
     :after_digit(high) => {
-      low = @digit_of(character)
+      completed = u8(16 * high + @digit_of(character))
       @place = :between_bytes
-      return u8(16 * high + low)
     }
     _ if character == '\n' => {
       @line_number += 1
@@ -34,7 +57,8 @@ pub fn Decoder.read(edit self, character: u8) -> u8? {
     :between_bytes | :in_comment => {}
   }
 
-  none
+  @text = proof_only(@text + [character])
+  completed
 }
 
 fn Decoder.digit_of(self, character: u8) -> Digit {

@@ -3,7 +3,7 @@ import codec
 // Reads a line at a time, and leaves the digits to the library.
 fn parse_by_lines(text: [u8]) -> List<u8> {
   var bytes = List<u8>()
-  for index, line in text.split('\n').list() {
+  for index, line in text.replace("\r\n", "\n").replace("\r", "\n").split('\n').list() {
     for word in line.cut('#').0.words() {
       bytes.append(codec.from_hex(word) else fail BadHex { line_number: index + 1 })
     }

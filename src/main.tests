@@ -298,3 +298,42 @@ test "a program in hex may mix its line endings" with scenarios {
       == refusal("line 5: expected pairs of hex digits")
   })
 }
+
+const line_endings: List<Str> = ["\n", "\r", "\r\n"]
+
+// The tool gets each byte by itself, so the halves of a pair arrive at different times.
+fn list_slowly(text: Str) -> CommandResult {
+  process = start_command("list -x -")
+  for byte in text.bytes {
+    process.type_bytes([byte])
+    _ = process.wait_for_exit(1s)
+  }
+
+  process.close_input()
+  exit_code = process.wait_for_exit(1m) else panic("its input has ended")
+  CommandResult { exit_code, stdout: process.stdout(), stderr: process.stderr() }
+}
+
+test "hex gives the same listing or error, however its lines end and its bytes arrive" (seed: u64)
+    with scenarios {
+  var rng = random.new(seed), plain = "", mixed = ""
+  valid: List<Str> = ["", "", " ", "# zz", "#", "01100005", "10 11 0001 # 00", "00000000 "]
+  contents = valid + valid + ["zz", "0"]
+  for _ in 0..rng.below(12) {
+    line = contents[rng.below(contents.size)]
+    plain.add("{line}\n")
+    mixed.add(line)
+
+    // After a carriage return, an empty line that ended in a line feed would only complete a pair.
+    mixed.add(line_endings[if mixed.ends_with("\r") { 1 + rng.below(2) } else { rng.below(3) }])
+  }
+
+  unended = contents[rng.below(contents.size)]
+  with_tool(() => {
+    expected = run_command("list -x -", input: plain + unended)
+    for text in [plain.replace("\n", "\r"), plain.replace("\n", "\r\n"), mixed] {
+      expect run_command("list -x -", input: text + unended) == expected
+      expect list_slowly(text + unended) == expected
+    }
+  })
+}
