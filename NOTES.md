@@ -12,8 +12,6 @@ SPEC.md is a brief, so these were decided here.
   its own in that place. Otherwise a later instruction that had asked for the register would starve.
 - **May there be several units of a kind?** Yes, since the spec speaks of the last one. A stage has
   at most one unit, and a placement needs at least one of each kind.
-- **Should a carriage return alone end a comment in hex?** Only a line feed does. So in a file with
-  the old Mac line endings, the first comment hides the rest of the program, with no warning.
 - **Should `rank` refuse a placement that has too many orders?** It tries them all, and prints nothing
   until it's done. That's 900,900 runs for `AAAAMMMM........`, and nearly 10 billion for ten of each kind of
   unit among 25 stages.
@@ -26,6 +24,8 @@ SPEC.md is a brief, so these were decided here.
    registers and memory as running one instruction at a time would.
 5. Every stage decides from what it and its neighbors hold, and nothing else.
 6. The pictures and the times are those of the run that took place.
+7. A program in hex gives the same answer, or an error on the same line, whichever line ending it
+   was saved with.
 
 ## Other rules
 - The finishing time is the cycle in which the halt retires. That halt counts as an instruction, even

@@ -8,7 +8,9 @@ Build it with `stet build`, which writes tmp/main.
 ## Using it
 A *placement* has a letter for each stage, from the bottom up. `A` is an arithmetic unit, `M` is a
 memory unit and a dot is a plain stage. It needs at least one `A` and one `M`. A program is a file
-of bytes, or `-` for standard input. With `-x`, the bytes are written in hex, as in examples/.
+of bytes, or `-` for standard input. With `-x`, the bytes are written in hex, as in examples/,
+and `#` starts a comment that runs to the end of its line. A line ends at a line feed, at a carriage
+return, or at a carriage return followed by a line feed, and a file may mix all three.
 
 | Command | What it prints |
 |-|-|
@@ -135,8 +137,10 @@ These hold for every program and placement, however long the run.
   ranking its outcome, are only tested.
 - **The loader accepts just the valid programs,** and no bytes can crash it. A program that it accepts
   has the fields that its bytes give, and never jumps outside itself.
+- **The reader of hex knows which line it's on, and whether it's in a comment,** with any mix of line
+  endings. Each ends a comment, and counts once. The bytes and errors that it gives are only tested.
 
-The proofs start from a program's bytes and a list of units, and stop at the machine's state. They
+The machine's proofs start from a program's bytes and a list of units, and stop at its state. They
 take the machine's meaning from src/meaning.stet, and a cycle's from src/clock.stet, src/meeting.stet
 and `has_worked` in src/stage.stet.
 

@@ -16,6 +16,7 @@ pub type Decoder {
   text: ProofOnly<List<u8>> = proof_only([]),  // all that has been read
 }
   claim @line_number == 1 + count_line_endings(@text)
+  claim (@place is :after_carriage_return) == (@text.last() == '\r')
 
   // A comment hides the rest of its own line, and nothing else.
   claim (@place is :in_comment) == last_line(@text).has('#')
@@ -33,7 +34,7 @@ spec fn last_line(text: [u8]) -> [u8] {
   if last is '\r' | '\n' { [] } else { last_line(text[..text.size - 1]) + [last] }
 }
 
-type Place = between_bytes | after_digit(Digit) | in_comment
+type Place = between_bytes | after_carriage_return | after_digit(Digit) | in_comment
 type Digit = Int where 0 <= it < 16
 
 pub fn Decoder.new() -> Decoder { Decoder {} }
@@ -48,13 +49,15 @@ pub fn Decoder.read(edit self, character: u8) -> u8? {
       completed = u8(16 * high + @digit_of(character))
       @place = :between_bytes
     }
-    _ if character == '\n' => {
+    :after_carriage_return if character == '\n' => @place = :between_bytes
+    _ if character is '\n' | '\r' => {
       @line_number += 1
-      @place = :between_bytes
+      @place = if character == '\r' { :after_carriage_return } else { :between_bytes }
     }
-    :between_bytes if character == '#' => @place = :in_comment
-    :between_bytes if not character.is_space() => @place = :after_digit(@digit_of(character))
-    :between_bytes | :in_comment => {}
+    :in_comment => {}
+    _ if character == '#' => @place = :in_comment
+    _ if character.is_space() => @place = :between_bytes
+    _ => @place = :after_digit(@digit_of(character))
   }
 
   @text = proof_only(@text + [character])

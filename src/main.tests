@@ -337,3 +337,10 @@ test "hex gives the same listing or error, however its lines end and its bytes a
     }
   })
 }
+
+test "in raw bytes, a carriage return and a line feed are data" with scenarios {
+  with_tool(() => {
+    write_file("p", [0x01, 0x10, '\r', '\n', 0x01, 0x20, 0, '\r'])
+    expect run_command("list p") == CommandResult { stdout: "0  set r1, 3338\n1  set r2, 13\n" }
+  })
+}
