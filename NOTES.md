@@ -1,20 +1,7 @@
 # Notes
 
 ## Open questions
-SPEC.md is a brief, so these were decided here.
-- **Is a clock allowed, with "no central control"?** It asks for cycles, so there's a clock. But what
-  a stage does in a cycle depends only on itself and its two neighbors. No stall signal runs along
-  the pipeline, so each stream carries at most one item in two cycles.
-- **How does the register file learn what to send?** The fetcher tells it which registers each
-  instruction reads, as in Sproull, Sutherland and Molnar's design. That's the only wire that
-  bypasses the stages.
-- **Does an instruction that has been executed cancel a result?** It cancels the old value, and puts
-  its own in that place. Otherwise a later instruction that had asked for the register would starve.
-- **May there be several units of a kind?** Yes, since the spec speaks of the last one. A stage has
-  at most one unit, and a placement needs at least one of each kind.
-- **Should `rank` refuse a placement that has too many orders?** It tries them all, and prints nothing
-  until it's done. That's 900,900 runs for `AAAAMMMM........`, and nearly 10 billion for ten of each kind of
-  unit among 25 stages.
+None.
 
 ## What must always hold
 1. An instruction and a result never pass each other without being compared.
@@ -26,8 +13,18 @@ SPEC.md is a brief, so these were decided here.
 6. The pictures and the times are those of the run that took place.
 7. A program in hex gives the same answer, or an error on the same line, whichever line ending it
    was saved with.
+8. `rank` either tries every arrangement or refuses before it tries any, and the number that it
+   refuses is the number that it would have tried.
 
 ## Other rules
+- There's a clock, but what a stage does in a cycle depends only on itself and its two neighbors. No
+  stall signal runs along the pipeline, so each stream carries at most one item in two cycles.
+- The fetcher tells the register file which registers each instruction reads, as in Sproull,
+  Sutherland and Molnar's design. That's the only wire that bypasses the stages.
+- An instruction that has been executed cancels the old value of its register, and puts its own in
+  that place. Otherwise a later instruction that had asked for the register would starve.
+- There may be several units of a kind. A stage has at most one unit, and a placement needs at least
+  one of each kind.
 - The finishing time is the cycle in which the halt retires. That halt counts as an instruction, even
   if the program only ran off its end. An empty program is just that halt.
 - A program has at most 65,535 instructions, so that every address fits in 16 bits. It's checked
@@ -45,6 +42,10 @@ SPEC.md is a brief, so these were decided here.
 - `stalls` counts a cycle for each instruction that waits at its last unit for an operand or the
   turn. `canceled` includes the results that were replaced. Both include work on wrong paths.
 - `chart` leaves out a turn that travels with a redirect, since nothing can take it. `draw` shows it.
+- `rank` refuses stages that have more arrangements than `--max-arrangements` before it reads the
+  program, so it doesn't wait for input, and a mistake in the program goes unreported.
+- `--max-arrangements` goes up to 9,223,372,036,854,775,807. A refusal gives any number up to that,
+  and says "too many" in place of a larger one.
 - Placements that tie stay in the order given, which for `rank` is alphabetical, with the dot first.
 - Runs that reach `--max-cycles` come last, with `>` before their time. They all tie, so `rank` calls
   none of them the fastest or the slowest.
