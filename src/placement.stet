@@ -4,6 +4,7 @@
 must only panic explicitly
 
 import ./instruction { Unit }
+import ./orders { count_orders, orders_of }
 
 // All that a stage knows about the placement.
 pub data Site {
@@ -46,6 +47,15 @@ table letter(unit: Unit?) -> Str {
 pub fn Placement.stage_labels(self) -> List<Text> {
   width = "{@sites.size}".size
   List.filled_by(@sites.size, at => "{"{at + 1}".pad_start(width)} {letter(@sites[at].unit)}")
+}
+
+pub spec fn Placement.orders(self) -> Int { orders_of(@sites.map(site => site.unit)) }
+
+// Returns how many different orders the stages have, or none if that's more than an Int can hold.
+pub fn Placement.count_arrangements(self) -> Int? {
+  claim if result is some(count) { count == @orders() } else { @orders() > Int.max_value() }
+
+  count_orders(@sites.map(site => site.unit))
 }
 
 // Goes through every different order of a placement's stages, in alphabetical order.

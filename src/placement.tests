@@ -1,3 +1,6 @@
+import big { Nat }
+import random
+
 expect Placement.read(each("", "A", "M..", "AA.", "AMx", "am", "A M")) is none
 
 test "a placement prints as it was written" {
@@ -21,4 +24,41 @@ test "each arrangement comes once" {
 
   many = arrangements_of("A..M.A.M")
   expect many.size == 420 and Set.of(many).size == 420  // That's 8! / (4! 2! 2!).
+}
+
+fn stages(a: Int, m: Int, dots: Int) -> Placement {
+  Placement.read("M".repeat(m) + ".".repeat(dots) + "A".repeat(a)) else panic("it's valid")
+}
+
+test "the count is the number of arrangements that are gone through, and none comes twice" {
+  for a in 1..8 {
+    for m in 1..=8 - a {
+      for dots in 0..=8 - a - m {
+        found = arrangements_of(stages(a, m, dots).text())
+        expect stages(a, m, dots).count_arrangements() == found.size
+        expect Set.of(found).size == found.size
+      }
+    }
+  }
+}
+
+fn factorial(n: Int) -> Nat {
+  var product = Nat.from_u64(1)
+  for factor in 1..=n { product = product.mul(Nat.from_u64(u64(factor))) }
+  product
+}
+
+test "the count is that of the formula, in numbers of any size" (seed: u64) {
+  var rng = random.new(seed)
+  (a, m, dots) = (1 + rng.below(25), 1 + rng.below(25), rng.below(25))
+  repeats = factorial(a).mul(factorial(m)).mul(factorial(dots))
+  exact = factorial(a + m + dots).div_rem(repeats) else panic("a factorial isn't zero")
+  expect stages(a, m, dots).count_arrangements() == exact.quotient.decimal().to_int()
+}
+
+test "the count is exact up to the largest Int" {
+  expect stages(33, 33, 0).count_arrangements() == 7_219_428_434_016_265_740
+  expect stages(34, 33, 0).count_arrangements() is none  // This one would fit in a u64.
+  expect stages(1, 1, 100_000).count_arrangements() == 100_002 * 100_001
+  expect stages(30_000, 30_000, 30_000).count_arrangements() is none
 }
