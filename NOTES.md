@@ -51,5 +51,6 @@ None.
   none of them the fastest or the slowest.
 - The final state lists only the registers and words that aren't zero. After `--max-cycles`, memory
   may show a store that hasn't retired yet.
-- The exit code is 1 if a run reached `--max-cycles`, 2 for a bad command line or program, 3 if the
-  output couldn't be written, and 141, with no message, if its reader went away.
+- The exit code is 1 if a run reached `--max-cycles`, 2 for a bad command line or program or a
+  ranking that's refused, 3 if the output couldn't be written, and 141, with no message, if its
+  reader went away.

@@ -24,6 +24,9 @@ return, or at a carriage return followed by a line feed, and a file may mix all 
 `--from N` starts a drawing at cycle N, and `--max-cycles N` stops a run there. Without it, a
 program that never halts runs until you stop it.
 
+`rank` tries every arrangement, or none. If the stages have more than `--max-arrangements N`, which
+is 10,000,000 by default, it says at once how many they have, and exits with 2.
+
 Here the add has just replaced an obsolete r1 with its own value, while the store takes that value
 two stages further down:
 
@@ -139,6 +142,9 @@ These hold for every program and placement, however long the run.
   has the fields that its bytes give, and never jumps outside itself.
 - **The reader of hex knows which line it's on, and whether it's in a comment,** with any mix of line
   endings. Each ends a comment, and counts once. The bytes and errors that it gives are only tested.
+- **`rank` refuses just the stages that have more arrangements than its limit,** before it tries any.
+  The count is exact up to 2^63 − 1, a larger one is known to be larger, and no placement can crash
+  it. That `rank` otherwise tries exactly that many, and the refusal's words, are only tested.
 
 The machine's proofs start from a program's bytes and a list of units, and stop at its state. They
 take the machine's meaning from src/meaning.stet, and a cycle's from src/clock.stet, src/meeting.stet

@@ -31,7 +31,7 @@ type Command =
   | chart(program: cli.FileOrDash, placement: Placement, Window)
   | compare(program: cli.FileOrDash, placements: Placements)  // time each placement
   // time every arrangement of a placement's stages
-  | rank(program: cli.FileOrDash, placement: Placement, Shortlist)
+  | rank(program: cli.FileOrDash, placement: Placement, Search)
 
 type Placements = List<Placement> where it.size > 0
 
@@ -39,8 +39,9 @@ data Window {
   from: Positive = 1,  // start drawing at cycle N
 }
 
-data Shortlist {
-  top: Positive = 10,  // list the N fastest
+data Search {
+  top: Positive = 10,                       // list the N fastest
+  max_arrangements: Positive = 10_000_000,  // refuse if there are more than N arrangements
 }
 
 Options is cli.Cli { hex as "-x --hex", command as "COMMAND" }
@@ -87,6 +88,20 @@ fn check_halted(is_halted: Bool) {
   }
 }
 
+fn check_arrangements(stages: Placement, limit: Positive) {
+  claim fails == (stages.orders() > limit)
+
+  count = stages.count_arrangements()
+  if count is some(known) and known <= limit { return }
+
+  amount = count?.with_commas() else "too many"
+  allowed = "--max-arrangements allows {limit.with_commas()}"
+  fail Stopped {
+    failure: :bad_input,
+    message: "the stages have {amount} arrangements, and {allowed}",
+  }
+}
+
 // Runs to the end, past whatever has been drawn, and prints the outcome.
 fn conclude(edit current: Run) {
   current.finish()
@@ -115,6 +130,18 @@ fn draw_chart(loaded: Program, edit current: Run, window: Window) {
 }
 
 fn perform(options: Options) {
+  // No ranking starts that has more arrangements than the command line allows.
+  claim before comparison.rank(_, ranked, _, _) {
+    options.command is :rank(_, _, search) and ranked.orders() <= search.max_arrangements
+  }
+
+  // And none is refused for any other limit or stages.
+  claim before check_arrangements(checked, limit) {
+    options.command is :rank(_, given, search)
+      and checked == given
+      and limit == search.max_arrangements
+  }
+
   match options.command {
     :list(file) => print(read_program(file, options.hex).listing())
     :run(file, placement) => {
@@ -139,9 +166,10 @@ fn perform(options: Options) {
       print(comparison.format(timings))
       check_halted(timings.all(timing => timing.is_halted))
     }
-    :rank(file, stages, shortlist) => {
+    :rank(file, stages, search) => {
+      check_arrangements(stages, search.max_arrangements)  // This doesn't wait for the program.
       loaded = read_program(file, options.hex)
-      ranking = comparison.rank(loaded, stages, shortlist.top, options.max_cycles)
+      ranking = comparison.rank(loaded, stages, search.top, options.max_cycles)
       print(comparison.format(ranking.timings) + ranking.caption())
       check_halted(ranking.timings.all(timing => timing.is_halted))
     }

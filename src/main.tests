@@ -1,6 +1,7 @@
 // These tests run the real main on a simulated machine.
 import random
 import server/scenarios { CommandResult, run_command, start_command, write_file }
+import ./model
 
 fn with_tool(scene: fn()) { scenarios.run(main, autostart: false, scene) }
 
@@ -342,5 +343,103 @@ test "in raw bytes, a carriage return and a line feed are data" with scenarios {
   with_tool(() => {
     write_file("p", [0x01, 0x10, '\r', '\n', 0x01, 0x20, 0, '\r'])
     expect run_command("list p") == CommandResult { stdout: "0  set r1, 3338\n1  set r2, 13\n" }
+  })
+}
+
+fn over_limit(amount: Str, limit: Str) -> CommandResult {
+  refusal("the stages have {amount} arrangements, and --max-arrangements allows {limit}")
+}
+
+test "rank refuses more than ten million arrangements, whatever else it's told" with scenarios {
+  with_tool(() => {
+    flags = each("", "--top 1", "--max-cycles 1")
+    expect run_command("rank -x - AAAAAAAAAAMMMMMMMMMM..... {flags}", input: tiny)
+      == over_limit("9,816,086,280", "10,000,000")
+  })
+}
+
+test "rank refuses without waiting for the program" with scenarios {
+  with_tool(() => {
+    process = start_command("rank - AM{".".repeat(3161)}")
+    expect process.wait_for_exit(1m) == 2
+    expect process.stdout() == ""
+    expect process.stderr() == over_limit("10,001,406", "10,000,000").stderr
+  })
+}
+
+test "rank accepts as many arrangements as its limit, and no more" with scenarios {
+  with_tool(() => {
+    expected = lines("""
+      placement  cycles  slower  stalls  flushed  canceled
+      ..MA.A        207    0.0%       2        3        95  ███████████████
+      ..MAA.        207    0.0%       2        3        95  ███████████████
+      .AMA..        207    0.0%       2        3        94  ███████████████
+      MA...A        439  112.1%     238        1        61  ██████████████████████████████
+      These are the fastest 3 of 60 arrangements, and the slowest.
+      """)
+    write_file("p", fibonacci)
+    command = "rank -x p AAM... --top 3 --max-arrangements"
+    expect run_command("{command} {each(60, Int.max_value())}")
+      == CommandResult { stdout: expected }
+    expect run_command("{command} 59") == over_limit("60", "59")
+  })
+}
+
+test "the number that rank refuses is the number that it would have tried" (seed: u64)
+    with scenarios {
+  var rng = random.new(seed)
+  stages = model.random_placement(edit rng, 6)
+  with_tool(() => {
+    unlimited = run_command("rank -x - {stages} --top 1000", input: tiny)
+    tried = Set.of(unlimited.stdout.lines()).size - 2  // There's a heading and a caption.
+    expect run_command("rank -x - {stages} --top 1000 --max-arrangements {tried}", input: tiny)
+      == unlimited
+    expect run_command("rank -x - {stages} --max-arrangements {tried - 1}", input: tiny)
+      == over_limit("{tried}", "{tried - 1}")
+  })
+}
+
+test "rank says \"too many\" just when no limit would be high enough" with scenarios {
+  with_tool(() => {
+    stages = "A".repeat(33) + "M".repeat(33)
+    expect run_command("rank -x - {stages}", input: tiny)
+      == over_limit("7,219,428,434,016,265,740", "10,000,000")
+    expect run_command("rank -x - {stages}M --max-arrangements {Int.max_value()}", input: tiny)
+      == over_limit("too many", "9,223,372,036,854,775,807")
+    expect run_command("rank -x - {"A".repeat(30)}{"M".repeat(30)}{".".repeat(30)}", input: tiny)
+      == over_limit("too many", "10,000,000")
+  })
+}
+
+test "a long placement with few arrangements is ranked" with scenarios {
+  with_tool(() => {
+    expected = lines("""
+      placement                                 cycles  slower  stalls  flushed  canceled
+      AAAAAAAAAAAAAAAAAAAAAAAAAAAAAAAAAAAAAAAM      49    0.0%       0        0         4  █████████████████
+      MAAAAAAAAAAAAAAAAAAAAAAAAAAAAAAAAAAAAAAA      89   81.6%      40        0         5  ██████████████████████████████
+      These are the fastest 1 of 40 arrangements, and the slowest.
+      """)
+    expect run_command("rank -x - {"A".repeat(39)}M --top 1 --max-arrangements 40", input: tiny)
+      == CommandResult { stdout: expected }
+  })
+}
+
+test "--max-arrangements is from 1 to the largest Int" with scenarios {
+  with_tool(() => {
+    limit = each("0", "-1", "9223372036854775808")
+    ran = run_command("rank -x - AM --max-arrangements {limit}", input: tiny)
+    expect ran.exit_code == 2 and ran.stdout == ""
+    expect ran.stderr.starts_with("counterflow: --max-arrangements ")
+  })
+}
+
+test "only rank takes --max-arrangements, and lists it in its help" with scenarios {
+  with_tool(() => {
+    expect run_command("rank --help").stdout.contains("--max-arrangements N")
+
+    command = each("list -", "run - AM", "draw - AM", "chart - AM", "compare - AM")
+    expect not run_command("{command} --help").stdout.contains("--max-arrangements")
+    ran = run_command("{command} -x --max-arrangements 9", input: tiny)
+    expect ran.exit_code == 2 and ran.stderr.contains("unknown option --max-arrangements")
   })
 }

@@ -36,3 +36,16 @@ code=0
 yes 00 | timeout 5 "$PROGRAM" list -x - 2> err || code=$?
 test "$code" -eq 2
 grep -q 'more than 65535 instructions' err
+
+# A placement about as long as an argument can be is counted at once, without a crash.
+many() { printf "%0${2}d" 0 | tr 0 "$1"; }
+expect_refusal() {
+  code=0
+  timeout 5 "$PROGRAM" rank /dev/null "$1" > out 2> err || code=$?
+  test "$code" -eq 2
+  test ! -s out
+  grep -q "have $2 arrangements" err
+}
+
+expect_refusal "AM$(many . 120000)" 14,400,360,002
+expect_refusal "$(many A 40000)$(many M 40000)$(many . 40000)" 'too many'
