@@ -48,10 +48,7 @@ pub fn count_orders(units: [Unit?]) -> Int? {
     }
 
     // The division is exact and the count never falls, so it only overflows if the answer would.
-    prove count * (at + 1) == alike * orders(a, m, dots) by {
-      each_kind_has_its_share(a, m, dots)
-      cases unit
-    }
+    prove count * (at + 1) == alike * orders(a, m, dots) by { each_kind_has_its_share(a, m, dots) }
 
     proof never_falls(a, m, dots, all_a, all_m, all_dots)
     proof divides_exactly(count, at + 1, alike, orders(a, m, dots))
