@@ -45,6 +45,7 @@ pub fn Decoder.read(edit self, character: u8) -> u8? {
 
   var completed: u8? = none
   match @place {
+    :in_comment if character is not '\n' | '\r' => {}
     :after_digit(high) => {
       completed = u8(16 * high + @digit_of(character))
       @place = :between_bytes
@@ -54,7 +55,6 @@ pub fn Decoder.read(edit self, character: u8) -> u8? {
       @line_number += 1
       @place = if character == '\r' { :after_carriage_return } else { :between_bytes }
     }
-    :in_comment => {}
     _ if character == '#' => @place = :in_comment
     _ if character.is_space() => @place = :between_bytes
     _ => @place = :after_digit(@digit_of(character))
