@@ -1,20 +1,26 @@
 # Notes
 
 ## Open questions
-None.
+1. Is a minus in assembly a number's sign, or punctuation? The ticket allows either reading. For now
+   it's punctuation, so a blank may follow it, and in `[r1-n]` it subtracts any number n: `[r1-0x10]`
+   and `[r1-40000]` are accepted. Elsewhere, `-0x10` and `-40000` are mistakes.
 
 ## What must always hold
 1. An instruction and a result never pass each other without being compared.
 2. Each operand comes from the latest earlier instruction that writes it.
 3. An instruction never moves beyond the last unit able to execute it until it has been executed.
-4. A placement changes only the time. Every placement finishes a program that halts, and leaves the
-   registers and memory as running one instruction at a time would.
+4. A placement changes only the time. Every placement finishes a program that halts, and whatever
+   the data, leaves the registers and memory as running one instruction at a time from that data
+   would. No run sees what another stored.
 5. Every stage decides from what it and its neighbors hold, and nothing else.
 6. The pictures and the times are those of the run that took place.
-7. A program in hex gives the same answer, or an error on the same line, whichever line ending it
-   was saved with.
+7. A program in hex or assembly gives the same answer, or an error on the same line, whichever line
+   ending it was saved with.
 8. `rank` either tries every arrangement or refuses before it tries any, and the number that it
    refuses is the number that it would have tried.
+9. Any program's listing reads back as the same instructions and the same data.
+10. A program without data gives the same output in assembly as in bytes, and a label gives the same
+    as its number.
 
 ## Other rules
 - There's a clock, but what a stage does in a cycle depends only on itself and its two neighbors. No
@@ -30,6 +36,12 @@ None.
 - A program has at most 65,535 instructions, so that every address fits in 16 bits. It's checked
   whole before it runs, so a bad instruction is refused even if it would never be reached.
   Reading stops at the first byte too many, or the first mistake in hex, even if the input never ends.
+- A line of assembly is judged as soon as it ends or its comment begins. Of two mistakes on one line,
+  one in how it's written comes before a repeated label or word.
+- An instruction's name may be a label, and so may `r` and `R1`. `r01` is neither a register nor a
+  name. The address before an instruction, like that of data, may be any number, but not a label.
+- Labels have no limit on their number, so an endless input of new ones is read until memory runs
+  out.
 - The register file answers the two oldest requests in each packet, from the cycle after the fetch
   on. It still answers those of an instruction that was flushed, or that got its operand on the way.
 - An instruction asks for y before z, but a branch for x before y, and a store for y before x.
