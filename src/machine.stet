@@ -84,12 +84,13 @@ pub spec fn Machine.has_answer_to(self, program: Program) -> Bool {
     and every cell: Word { @memory[cell] == plain.memory[cell] }
 }
 
-// No cycle has run, and nothing has been fetched, asked for or retired.
+// No cycle has run, nothing has been fetched, asked for or retired, and memory holds the data.
 pub spec fn Machine.is_start_of(self, program: Program, placement: Placement) -> Bool {
   @program == program
     and @pipeline.placement == placement
     and @cycle == 0
     and @retired == 0
+    and @memory == state_after(program, 0).memory
     and @ends() == Ends { fetcher: 0, queue: [], is_turn_asked: false }
     and every holder in @pipeline.stages { holder.flight is none and holder.packet == Packet {} }
 }
@@ -100,7 +101,7 @@ pub fn Machine.new(program: Program, take placement: Placement) -> Machine {
   Machine {
     program,
     pipeline: Pipeline.new(placement),
-    memory: Box.of([Word(0); 1 << 16]),
+    memory: program.starting_memory(),
     plain: proof_only(state_after(program, 0)),
   }
 }

@@ -190,9 +190,9 @@ fn expect_none_past_its_units(after: Pipeline, letters: Str) {
 }
 
 // Runs both until the program halts, or has shown that it loops.
-fn expect_same_as_model(code: [u8], letters: Str) {
-  loaded = program.load(code)
-  var machine = Machine.new(loaded, placed(letters)), plain = Model { code }
+fn expect_same_as_model(code: [u8], letters: Str, memory: Map<Int, Int> = Map()) {
+  loaded = program.load_with_data(code, memory)
+  var machine = Machine.new(loaded, placed(letters)), plain = Model { code, memory }
   var retired_count = 0, last_retirement = 0
   while not plain.is_halted and retired_count < 100 {
     before = machine.pipeline
@@ -225,6 +225,14 @@ test "any program on any placement does what the plain machine does" (seed: u64)
   for _ in 0..20 {
     code = model.random_program(edit rng)
     for _ in 0..3 { expect_same_as_model(code, model.random_placement(edit rng)) }
+  }
+}
+
+test "whatever the data, any placement does what the plain machine does from it" (seed: u64) {
+  var rng = random.new(seed)
+  for _ in 0..10 {
+    code = model.random_program(edit rng)
+    expect_same_as_model(code, model.random_placement(edit rng), model.random_data(edit rng))
   }
 }
 

@@ -13,7 +13,8 @@ pub spec fn state_after(program: Program, count: Int) -> State {
   decreases count
 
   if count <= 0 {
-    return State { next: 0, registers: [0; 16], memory: [0; 1 << 16] }
+    memory: Memory = if program.preset is some(words) { words.value } else { [0; 1 << 16] }
+    return State { next: 0, registers: [0; 16], memory }
   }
 
   step(program, state_after(program, count - 1))

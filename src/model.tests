@@ -115,6 +115,17 @@ pub fn random_loop(edit rng: random.Rng, laps: Int) -> List<u8> {
   encode(instructions + [(0x02, 0xee, 0xffff), (0x32, 0xef, 1)])
 }
 
+// Returns words by their addresses, most of which are ones that the random programs use.
+pub fn random_data(edit rng: random.Rng) -> Map<Int, Int> {
+  var words = Map<Int, Int>()
+  for _ in 0..pick(edit rng, [0, 3, 12]) {
+    address = pick(edit rng, [0, 1, 2, 3, 4, 15, 16, 0x8000, 0xffff, rng.below(65536)])
+    words[address] = pick(edit rng, [0, 1, 2, 0xffff, rng.below(65536)])
+  }
+
+  words
+}
+
 pub fn random_placement(edit rng: random.Rng, max_stages: Int = 12) -> Text {
   var letters: List<Str> = ["A", "M"]
   for _ in 0..rng.below(max_stages - 1) { letters.push(["A", "M", ".", "."][rng.below(4)]) }

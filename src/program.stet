@@ -1,17 +1,22 @@
-// A whole program, read from its bytes and checked before it runs.
+// A whole program and its data, and how one is read from bytes and checked before it runs.
 
 must not panic
 
 import ./instruction {
-  Address, Instruction, Malformed, decode, instruction_size, is_instruction, is_read_from,
+  Address, Instruction, Malformed, decode, instruction_size, is_instruction, is_read_from, Word,
 }
+import ./units { Memory }
 
 // The address just past the last instruction has to fit in 16 bits too.
 const max_instructions = 65535
 pub const max_bytes = max_instructions * instruction_size
 
-pub type Program { pub readonly instructions: List<Instruction> }
-  where instructions.size <= max_instructions
+pub data Program {
+  instructions: List<Instruction>,
+  // This is what memory holds before cycle 1. It's none for a program without data, since `rank`
+  // starts millions of runs, and clearing memory is quicker than copying it.
+  preset: Box<Memory>? = none,
+} where instructions.size <= max_instructions
 
 pub type Invalid =
   | partial_instruction(byte_count: Size)
@@ -57,6 +62,8 @@ pub fn load(bytes: [u8]) -> Program {
     }
   }
 
+  claim if succeeds { result.preset is none }
+
   // No jump leaves the program.
   claim if succeeds {
     every loaded in result.instructions {
@@ -87,6 +94,8 @@ pub fn Program.instruction_at(self, address: Address) -> Instruction {
   if address < @instructions.size { @instructions[address] } else { Instruction { opcode: :halt } }
 }
 
+pub fn Program.starting_memory(self) -> Box<Memory> { @preset else Box.of([Word(0); 1 << 16]) }
+
 // Returns how many digits the highest address has, which is that of the halt past the end.
 pub fn Program.address_width(self) -> Size { "{@instructions.size}".size }
 
@@ -95,6 +104,10 @@ pub fn Program.listing(self) -> Text {
   width = @address_width()
   for address, listed in @instructions {
     listing.add("{"{address}".pad_start(width)}  {listed.assembly()}\n")
+  }
+
+  for address, word in @starting_memory() {
+    if word != 0 { listing.add("[{address}] = {word}\n") }
   }
 
   listing

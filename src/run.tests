@@ -25,9 +25,9 @@ fn counts_of(current: Run) -> Counts {
 }
 
 // After every cycle, each instruction and each result is where the timed model has it.
-fn expect_same_timing(code: [u8], letters: Str, max_cycles: Int) {
-  loaded = program.load(code)
-  var drawn = Run.new(loaded, placed(letters), max_cycles), slow = Timed.new(code, letters)
+fn expect_same_timing(code: [u8], letters: Str, max_cycles: Int, memory: Map<Int, Int> = Map()) {
+  loaded = program.load_with_data(code, memory)
+  var drawn = Run.new(loaded, placed(letters), max_cycles), slow = Timed.new(code, letters, memory)
   var cycles = 0
   while not slow.is_halted and cycles < max_cycles {
     expect not drawn.is_over()
@@ -57,6 +57,12 @@ test "any program on any placement keeps time with the timed model" (seed: u64) 
   for _ in 0..10 {
     expect_same_timing(model.random_program(edit rng), model.random_placement(edit rng), 300)
   }
+}
+
+test "data takes no cycles, so a program with data keeps time with the timed model" (seed: u64) {
+  var rng = random.new(seed)
+  code = model.random_loop(edit rng, 2)
+  expect_same_timing(code, model.random_placement(edit rng), 300, model.random_data(edit rng))
 }
 
 test "the examples keep time with the timed model" {

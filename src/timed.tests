@@ -49,8 +49,8 @@ pub data Timed {
   fetcher_note: Text = "",
 }
 
-pub fn Timed.new(code: [u8], letters: Str) -> Timed {
-  Timed { places: letters.bytes.map(letter => Place { letter }), units: Model { code } }
+pub fn Timed.new(code: [u8], letters: Str, memory: Map<Int, Int> = Map()) -> Timed {
+  Timed { places: letters.bytes.map(letter => Place { letter }), units: Model { code, memory } }
 }
 
 pub fn Bundle.words(self) -> Text {
