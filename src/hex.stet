@@ -22,14 +22,14 @@ pub type Decoder {
   claim (@place is :in_comment) == last_line(@text).has('#')
 
 // A line ends at a line feed, at a carriage return, or at the pair, which counts once.
-spec fn count_line_endings(text: [u8]) -> Int {
+pub spec fn count_line_endings(text: [u8]) -> Int {
   last = text.last() else return 0
   before = text[..text.size - 1]
   is_new = last == '\r' or (last == '\n' and before.last() != '\r')
   count_line_endings(before) + if is_new { 1 } else { 0 }
 }
 
-spec fn last_line(text: [u8]) -> [u8] {
+pub spec fn last_line(text: [u8]) -> [u8] {
   last = text.last() else return []
   if last is '\r' | '\n' { [] } else { last_line(text[..text.size - 1]) + [last] }
 }
