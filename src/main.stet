@@ -3,6 +3,7 @@
 import cli
 import io
 import system
+import ./assembler { Assembler }
 import ./chart { Chart }
 import ./comparison
 import ./frames
@@ -10,15 +11,17 @@ import ./hex
 import ./placement { Placement }
 import ./program { Program }
 import ./run { Run }
+import ./source { Splitter }
 
 // Emulates a counterflow pipeline, in which instructions climb while results descend.
 // A placement has a letter for each stage, from the bottom up, as in A..M.A: A is an arithmetic
 // unit, M is a memory unit, and a dot is a plain stage.
 data Options {
   hex: Bool,              // the program is written in hex, with # before a comment
+  assembly: Bool,         // the program is written in assembly, with labels and data
   max_cycles: Positive?,  // stop a run that hasn't halted after N cycles
   command: Command,
-}
+} where not (hex and assembly), "--hex and --assembly can't be used together"
 
 type Positive = Int where it >= 1
 
@@ -44,7 +47,9 @@ data Search {
   max_arrangements: Positive = 10_000_000,  // refuse if there are more than N arrangements
 }
 
-Options is cli.Cli { hex as "-x --hex", command as "COMMAND" }
+Options is cli.Cli {
+  hex as "-x --hex", assembly as "-a --assembly", command as "COMMAND"
+}
 
 table Failure | exit_code: u8 {
   unfinished  | 1
@@ -69,8 +74,23 @@ fn read_bytes(file: cli.FileOrDash, is_hex: Bool) -> List<u8> {
   bytes
 }
 
-fn read_program(file: cli.FileOrDash, is_hex: Bool) -> Program {
-  program.load(read_bytes(file, is_hex)) catch e {
+// This stops at the first mistake, for the same reason.
+fn read_assembly(file: cli.FileOrDash) -> Program {
+  var splitter = Splitter.new(), assembled = Assembler.new()
+  for chunk in io.reader_or_stdin(file.path()) {
+    for next in chunk {
+      if splitter.read(next) is some(line) { assembled.read(line) }
+    }
+  }
+
+  assembled.read(splitter.finish())
+  assembled.finish()
+}
+
+fn read_program(file: cli.FileOrDash, options: Options) -> Program {
+  {
+    if options.assembly { read_assembly(file) } else { program.load(read_bytes(file, options.hex)) }
+  } catch e {
     fail Stopped { failure: :bad_input, message: "{e}" }
   }
 }
@@ -143,32 +163,32 @@ fn perform(options: Options) {
   }
 
   match options.command {
-    :list(file) => print(read_program(file, options.hex).listing())
+    :list(file) => print(read_program(file, options).listing())
     :run(file, placement) => {
-      loaded = read_program(file, options.hex)
+      loaded = read_program(file, options)
       var current = Run.new(loaded, placement, options.max_cycles)
       conclude(edit current)
     }
     :draw(file, placement, window) => {
-      loaded = read_program(file, options.hex)
+      loaded = read_program(file, options)
       var current = Run.new(loaded, placement, options.max_cycles)
       draw_frames(loaded, edit current, window)
       conclude(edit current)
     }
     :chart(file, placement, window) => {
-      loaded = read_program(file, options.hex)
+      loaded = read_program(file, options)
       var current = Run.new(loaded, placement, options.max_cycles)
       draw_chart(loaded, edit current, window)
       conclude(edit current)
     }
     :compare(file, placements) => {
-      timings = comparison.compare(read_program(file, options.hex), placements, options.max_cycles)
+      timings = comparison.compare(read_program(file, options), placements, options.max_cycles)
       print(comparison.format(timings))
       check_halted(timings.all(timing => timing.is_halted))
     }
     :rank(file, stages, search) => {
       check_arrangements(stages, search.max_arrangements)  // This doesn't wait for the program.
-      loaded = read_program(file, options.hex)
+      loaded = read_program(file, options)
       ranking = comparison.rank(loaded, stages, search.top, options.max_cycles)
       print(comparison.format(ranking.timings) + ranking.caption())
       check_halted(ranking.timings.all(timing => timing.is_halted))

@@ -443,3 +443,45 @@ test "only rank takes --max-arrangements, and lists it in its help" with scenari
     expect ran.exit_code == 2 and ran.stderr.contains("unknown option --max-arrangements")
   })
 }
+
+const every_command: List<Str> = [
+  "list p", "run p A.M", "draw p A.M", "chart p A.M", "compare p AM MA", "rank p AM.",
+]
+
+test "every command gives the same output for a program in assembly as in bytes" (seed: u64)
+    with scenarios {
+  var rng = random.new(seed)
+  code = model.random_program(edit rng)
+  command = "{every_command[rng.below(every_command.size)]} --max-cycles 60"
+  with_tool(() => {
+    write_file("p", code)
+    expected = run_command(command)
+    write_file("p", run_command("list p").stdout)
+    expect run_command("{command} -a") == expected
+  })
+}
+
+test "a program can't be in both hex and assembly" with scenarios {
+  with_tool(() => {
+    write_file("p", "")
+    expect run_command("{each(every_command)} {each("-a -x", "--hex --assembly")}")
+      == refusal("--hex and --assembly can't be used together (see --help)")
+  })
+}
+
+test "an instruction's own address has to be right" with scenarios {
+  with_tool(() => {
+    expect run_command("run -a - AM", input: "0  set r1, 5\n   addi r1, r1, -1\n1  jne r1, r0, 1\n")
+      == refusal("line 3: this instruction's address is 2, and not 1")
+  })
+}
+
+test "a mistake in assembly is refused without waiting for more, even in its own comment"
+    with scenarios {
+  with_tool(() => {
+    process = start_command("{each(every_command).replace(" p", " -")} -a")
+    process.type_bytes("jump 9\r\nstop{each("\n", "\r", " # and so on")}")
+    expect process.wait_for_exit(1m) == 2 and process.stdout() == ""
+    expect process.stderr() == refusal("line 2: expected an instruction, but found \"stop\"").stderr
+  })
+}

@@ -8,7 +8,7 @@ import ./instruction {
 import ./units { Memory }
 
 // The address just past the last instruction has to fit in 16 bits too.
-const max_instructions = 65535
+pub const max_instructions = 65535
 pub const max_bytes = max_instructions * instruction_size
 
 pub data Program {

@@ -1,0 +1,41 @@
+import random
+import ./model
+
+pub fn assemble(text: [u8]) -> Program {
+  var splitter = source.Splitter.new(), assembler = Assembler.new()
+  for character in text {
+    if splitter.read(character) is some(line) { assembler.read(line) }
+  }
+
+  assembler.read(splitter.finish())
+  assembler.finish()
+}
+
+// Returns the listing, or the mistake.
+fn outcome(text: [u8]) -> Text {
+  assemble(text).listing() catch e { "{e}" }
+}
+
+expect outcome(each("", "\n \t\r# nothing")) == ""
+expect outcome("set r1, 5\n\n 1  jump 2 # the end") == "0  set r1, 5\n1  jump 2\n"
+
+expect outcome("halt\n\nstop") == "line 3: expected an instruction, but found \"stop\""
+expect outcome([0xff]) == "line 1: expected an instruction, but found \"\u{fffd}\""
+expect outcome("halt\n0 halt") == "line 2: this instruction's address is 1, and not 0"
+
+expect outcome("halt\n{each("jump", "jlt r1, r2,")} 4\njump 5")
+  == "line 2: this jumps to 4, which is outside the program"
+
+expect outcome("jump 9\n7 halt") == "line 2: this instruction's address is 1, and not 7"
+
+test "the longest program has 65,535 instructions, and may jump to its end" {
+  longest = "jump -1\n".repeat(65535)
+  expect assemble(longest).instructions.size == 65535
+  expect outcome(longest + "halt") == "line 65536: the program has more than 65535 instructions"
+}
+
+test "any program's listing reads back as that program" (seed: u64) {
+  var rng = random.new(seed)
+  loaded = program.load(model.random_program(edit rng))
+  expect assemble(loaded.listing()) == loaded
+}
