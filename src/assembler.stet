@@ -6,6 +6,7 @@ import ./instruction { Instruction, Word }
 import ./program { Program, max_instructions }
 import ./source { Line }
 import ./syntax { Statement, Unexpected }
+import ./units { Memory }
 
 pub data Mistake { line_number: Int, problem: Problem }
 
@@ -13,6 +14,8 @@ pub type Problem =
   | unexpected(Unexpected)
   | wrong_address(given: Word, actual: Size)
   | too_long
+  | repeated_word(address: Word)
+  | beyond_memory
   | wild_jump(destination: Word)
 
 pub Mistake is Shown {
@@ -21,6 +24,8 @@ pub Mistake is Shown {
       :unexpected(unexpected) => "{unexpected}"
       :wrong_address(given, actual) => "this instruction's address is {actual}, and not {given}"
       :too_long => "the program has more than {max_instructions} instructions"
+      :repeated_word(address) => "the word at address {address} has been given already"
+      :beyond_memory => "the data goes beyond address 65535"
       :wild_jump(destination) => "this jumps to {destination}, which is outside the program"
     }
 
@@ -30,7 +35,7 @@ pub Mistake is Shown {
 
 data Written { line_number: Int, instruction: Instruction }
 
-pub type Assembler { instructions: List<Written> = [] }
+pub type Assembler { instructions: List<Written> = [], words: Map<Word, Word> = Map() }
   claim @instructions.size <= 65_535
 
 pub fn Assembler.new() -> Assembler { Assembler {} }
@@ -45,11 +50,27 @@ pub fn Assembler.read(edit self, line: Line) {
 }
 
 fn Assembler.add(edit self, line_number: Int, statement: Statement) {
-  :instruction(address, instruction) = statement else return
+  match statement {
+    :nothing => {}
+    :instruction(address, instruction) =>
+      @add_instruction(address, Written { line_number, instruction })
+    :words(start, words) => @add_words(start, words)
+  }
+}
+
+fn Assembler.add_instruction(edit self, address: Word?, written: Written) {
   next = @instructions.size
   if address is some(given) and given != next { fail Problem.wrong_address(given, next) }
   if next == max_instructions { fail Problem.too_long }
-  @instructions.push(Written { line_number, instruction })
+  @instructions.push(written)
+}
+
+fn Assembler.add_words(edit self, start: Word, words: [Word]) {
+  for offset, word in words {
+    address = Word.of(start + offset) else fail Problem.beyond_memory
+    if @words.has(address) { fail Problem.repeated_word(address) }
+    @words[address] = word
+  }
 }
 
 pub fn Assembler.finish(self) -> Program {
@@ -59,5 +80,13 @@ pub fn Assembler.finish(self) -> Program {
     }
   }
 
-  Program { instructions: @instructions.map(written => written.instruction) }
+  Program { instructions: @instructions.map(written => written.instruction), preset: @preset() }
+}
+
+fn Assembler.preset(self) -> Box<Memory>? {
+  if @words.is_empty() { return none }
+
+  var memory = Box.of([Word(0); 1 << 16])
+  for address, word in @words { memory[address] = word }
+  memory
 }

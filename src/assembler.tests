@@ -28,14 +28,23 @@ expect outcome("halt\n{each("jump", "jlt r1, r2,")} 4\njump 5")
 
 expect outcome("jump 9\n7 halt") == "line 2: this instruction's address is 1, and not 7"
 
+expect outcome("[9] = 1, 0\nhalt\n[65534] = 3, 4\n1 halt\n[8] = 2")
+  == "0  halt\n1  halt\n[8] = 2\n[9] = 1\n[65534] = 3\n[65535] = 4\n"
+
+expect outcome("[9] = 1, 0\n[10] = 0") == "line 2: the word at address 10 has been given already"
+expect outcome("[9] = 1\n[8] = 2, 1") == "line 2: the word at address 9 has been given already"
+expect outcome("[-1] = 1, 0") == "line 1: the data goes beyond address 65535"
+
 test "the longest program has 65,535 instructions, and may jump to its end" {
   longest = "jump -1\n".repeat(65535)
   expect assemble(longest).instructions.size == 65535
   expect outcome(longest + "halt") == "line 65536: the program has more than 65535 instructions"
 }
 
-test "any program's listing reads back as that program" (seed: u64) {
+test "any program's listing reads back as the same instructions and the same data" (seed: u64) {
   var rng = random.new(seed)
-  loaded = program.load(model.random_program(edit rng))
-  expect assemble(loaded.listing()) == loaded
+  loaded = program.load_with_data(model.random_program(edit rng), model.random_data(edit rng))
+  reread = assemble(loaded.listing())
+  expect reread.instructions == loaded.instructions
+  expect reread.starting_memory() == loaded.starting_memory()
 }

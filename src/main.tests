@@ -485,3 +485,27 @@ test "a mistake in assembly is refused without waiting for more, even in its own
     expect process.stderr() == refusal("line 2: expected an instruction, but found \"stop\"").stderr
   })
 }
+
+test "the final memory has the data that wasn't overwritten" with scenarios {
+  with_tool(() => {
+    text = " 0  load r1, [r0+8]\n 1  add r1, r1, r1\n 2  store r1, [r0+9]\n 3  store r0, [r0+8]\n"
+      + "[8] = 21\n[9] = 1\n[65535] = 7\n"
+    expected = lines("""
+      .A.M halted after 21 cycles
+      instructions: 5 retired, 0 flushed
+      results canceled: 3
+      stalls: 4
+      registers: r1=42
+      memory: [9]=42 [65535]=7
+      """)
+    expect run_command("run -a - .A.M", input: text) == CommandResult { stdout: expected }
+    expect run_command("{each("draw", "chart")} -a - .A.M", input: text).stdout.ends_with(expected)
+  })
+}
+
+test "data can't go beyond the end of memory" with scenarios {
+  with_tool(() => {
+    expect run_command("compare -a - AM MA", input: "set r1, 1\n\n[65534] = 1, 2, 3\n")
+      == refusal("line 3: the data goes beyond address 65535")
+  })
+}

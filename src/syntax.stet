@@ -8,6 +8,7 @@ import ./instruction { Instruction, Opcode, Register, Word }
 pub type Statement =
   | nothing
   | instruction(address: Word?, Instruction)  // It may give its own address, as in a listing.
+  | words(start: Word, List<Word>)
 
 // `found` is empty if the line had nothing there.
 pub data Unexpected { wanted: Text, found: Text }
@@ -31,7 +32,7 @@ pub fn parse(code: Str) -> Statement {
 }
 
 const blanks = ascii_set(" \t")
-const separators = ascii_set(" \t,+-[]")
+const separators = ascii_set(" \t,+-=[]")
 
 type Parser { scanner: scan.Scanner }
 
@@ -60,8 +61,20 @@ fn Parser.demand(edit self, mark: Str) {
 
 fn Parser.statement(edit self) -> Statement {
   first = @peek() else return :nothing
+  if first == '[' { return @words() }
   address: Word? = if first is '0'..='9' | '-' { @number() } else { none }
   :instruction(address, @instruction())
+}
+
+// Reads `[A] = w, w, …`.
+fn Parser.words(edit self) -> Statement {
+  @demand("[")
+  start = @number()
+  @demand("]")
+  @demand("=")
+  var words: List<Word> = [@number()]
+  while @accept(",") { words.push(@number()) }
+  :words(start, words)
 }
 
 fn Parser.instruction(edit self) -> Instruction {

@@ -37,6 +37,9 @@ expect reread("jump {each("65535", "-1", "- 1", "0xffff", "0xFfFF", "0x00ffff")}
 expect reread("jump {each("32768", "-32768")}") == "jump 32768"
 expect reread("jump {each("010", "0xa", "0".repeat(100) + "10")}") == "jump 10"
 
+expect parse(each("[7]=5,0,-1", " [ 0x7 ] = 5 ,\t0 , 0xffff ")) == :words(7, [5, 0, 65535])
+expect parse("[-1] = 1") == :words(65535, [1])
+
 test "a number is decimal from -32768 to 65535, or hex up to 0xffff" {
   number = each(
     "65536",
@@ -75,6 +78,11 @@ test "a mistake says what was expected and what was there" {
     ("load r1, r2", "\"[\"", "\"r2\""),
     ("load r1, [8]", "a register from r0 to r15", "\"8\""),
     ("load r1, [r2+8", "\"]\"", "nothing"),
+    ("[1] 2", "\"=\"", "\"2\""),
+    ("[1] =", "a number from -32768 to 65535", "nothing"),
+    ("[1] = 2,", "a number from -32768 to 65535", "nothing"),
+    ("[1] = 2 3", "the end of the line", "\"3\""),
+    ("0 [1] = 2", "an instruction", "\"[\""),
   )
   expect reread(code) == "expected {wanted}, but found {found}"
 }
