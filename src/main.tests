@@ -509,3 +509,63 @@ test "data can't go beyond the end of memory" with scenarios {
       == refusal("line 3: the data goes beyond address 65535")
   })
 }
+
+test "list prints labels as their numbers, and then the data" with scenarios {
+  with_tool(() => {
+    text = "# Forms and labels\r\nhalt:\rtop:\tset r15 , table\n  addi r1,r1,0xFFFF\r\n"
+      + " load r2, [ r1 ]\rstore r2, [r1-2] # wraps\njlt r1, r2, end\nset r3, -32768\njump halt\n"
+      + "end:\ntable: [0xfffe] = -1, table\n[7] = 5, 0, 010"
+    expected = lines("""
+      0  set r15, 65534
+      1  addi r1, r1, -1
+      2  load r2, [r1+0]
+      3  store r2, [r1+65534]
+      4  jlt r1, r2, 7
+      5  set r3, 32768
+      6  jump 0
+      [7] = 5
+      [9] = 10
+      [65534] = 65535
+      [65535] = 65534
+      """)
+    expect run_command("list --assembly -", input: text) == CommandResult { stdout: expected }
+    expect run_command("list --assembly -", input: expected) == CommandResult { stdout: expected }
+  })
+}
+
+test "every run of rank and compare starts from the same data" with scenarios {
+  with_tool(() => {
+    write_file("p", lines("""
+      count: [0] = 3
+      again: load r1, [r0+count]
+      jeq r1, r0, done
+      addi r1, r1, -1
+      store r1, [r0+count]
+      jump again
+      done:
+      """))
+    rows = lines("""
+      placement  cycles  slower  stalls  flushed  canceled
+      .AM            61    0.0%      11        1        13  ██████████████████████
+      .MA            66    8.2%      10        2         7  ████████████████████████
+      AM.            68   11.5%      28        0        10  ████████████████████████
+      A.M            76   24.6%      29        0        10  ███████████████████████████
+      MA.            79   29.5%      25        1        13  ████████████████████████████
+      M.A            85   39.3%      24        2        11  ██████████████████████████████
+      """)
+    expect run_command("rank -a p AM.")
+      == CommandResult { stdout: rows + "These are all 6 arrangements.\n" }
+    expect run_command("compare -a p M.A MA. A.M AM. .MA .AM") == CommandResult { stdout: rows }
+  })
+}
+
+test "a mistake in a label's use waits for the end of the input" with scenarios {
+  with_tool(() => {
+    expect run_command(
+      "run -a - AM",
+      input: "jump nowhere\r\n[10] = 1, 0, 3\r[11] = 0\nset r1, 65536\n",
+    ) == refusal("line 3: the word at address 11 has been given already")
+    expect run_command("list -a -", input: "halt\njump xs\nset r1, missing\njump 9\nxs: [1] = 4\n")
+      == refusal("line 2: the label \"xs\" names data, and not an instruction")
+  })
+}

@@ -5,10 +5,15 @@ must only panic explicitly
 import scan
 import ./instruction { Instruction, Opcode, Register, Word }
 
+pub data Parsed { label: Text?, statement: Statement }
+
 pub type Statement =
   | nothing
-  | instruction(address: Word?, Instruction)  // It may give its own address, as in a listing.
-  | words(start: Word, List<Word>)
+  // It may give its own address, as in a listing. Its number is zero until `number` is known.
+  | instruction(address: Word?, Instruction, number: Value)
+  | words(start: Word, List<Value>)
+
+pub type Value = number(Word) | label(Text)
 
 // `found` is empty if the line had nothing there.
 pub data Unexpected { wanted: Text, found: Text }
@@ -20,19 +25,39 @@ pub Unexpected is Shown {
   }
 }
 
-pub fn parse(code: Str) -> Statement {
-  var parser = Parser { scanner: scan.new(code) }
-  statement = parser.statement()
+pub fn parse(code: Str) -> Parsed {
+  (before, after) = code.cut(':')
+  label: Text? = if after is none {
+    none
+  } else {
+    as_name(before.trim_chars(blanks), "a label's name")
+  }
+
+  var parser = Parser { scanner: scan.new(after else code) }
+  statement = parser.statement(may_have_address: label is none)
   extra = parser.token()
   if not extra.is_empty() {
     fail Unexpected { wanted: "the end of the line", found: extra }
   }
 
-  statement
+  Parsed { label, statement }
 }
 
 const blanks = ascii_set(" \t")
 const separators = ascii_set(" \t,+-=[]")
+
+const name_characters = ascii_set_where(c => c is 'a'..='z' | 'A'..='Z' | '0'..='9' | '_')
+
+fn is_name(word: Str) -> Bool {
+  first = word.get(0) else return false
+  is_like_register = first == 'r' and word.size > 1 and word.bytes[1..].all(c => c.is_digit())
+  word.bytes.all(c => name_characters.has(c)) and not first.is_digit() and not is_like_register
+}
+
+fn as_name(word: Str, wanted: Str) -> Text {
+  if not is_name(word) { fail Unexpected { wanted, found: word } }
+  word
+}
 
 type Parser { scanner: scan.Scanner }
 
@@ -59,11 +84,12 @@ fn Parser.demand(edit self, mark: Str) {
   if not @accept(mark) { fail Unexpected { wanted: "\"{mark}\"", found: @token() } }
 }
 
-fn Parser.statement(edit self) -> Statement {
+fn Parser.statement(edit self, may_have_address: Bool) -> Statement {
   first = @peek() else return :nothing
   if first == '[' { return @words() }
-  address: Word? = if first is '0'..='9' | '-' { @number() } else { none }
-  :instruction(address, @instruction())
+  address: Word? = if may_have_address and @is_at_number() { @number() } else { none }
+  (written, number) = @instruction()
+  :instruction(address, written, number)
 }
 
 // Reads `[A] = w, w, …`.
@@ -72,40 +98,51 @@ fn Parser.words(edit self) -> Statement {
   start = @number()
   @demand("]")
   @demand("=")
-  var words: List<Word> = [@number()]
-  while @accept(",") { words.push(@number()) }
+  var words: List<Value> = [@value()]
+  while @accept(",") { words.push(@value()) }
   :words(start, words)
 }
 
-fn Parser.instruction(edit self) -> Instruction {
+// Returns the instruction without its number, and then what's written for that.
+fn Parser.instruction(edit self) -> (Instruction, Value) {
   name = @token()
   opcode = Opcode.from_name(name) else fail Unexpected { wanted: "an instruction", found: name }
-  if opcode.form is :bare { return Instruction { opcode } }
-  if opcode.form is :jump { return Instruction { opcode, number: @number() } }
+  if opcode.form is :bare { return (Instruction { opcode }, :number(0)) }
+  if opcode.form is :jump { return (Instruction { opcode }, @value()) }
 
   x = @register()
   @demand(",")
-  if opcode.form is :constant { return Instruction { opcode, target: x, number: @number() } }
+  if opcode.form is :constant { return (Instruction { opcode, target: x }, @value()) }
   if opcode.form is :load | :store {
-    (base, number) = @cell()
-    if opcode.form is :load { return Instruction { opcode, target: x, left: base, number } }
-    return Instruction { opcode, left: base, right: x, number }
+    (base, offset) = @cell()
+    if opcode.form is :load {
+      return (Instruction { opcode, target: x, left: base }, offset)
+    }
+
+    return (Instruction { opcode, left: base, right: x }, offset)
   }
 
   y = @register()
   @demand(",")
   match opcode.form {
-    :immediate => Instruction { opcode, target: x, left: y, number: @number() }
-    :branch => Instruction { opcode, left: x, right: y, number: @number() }
-    else => Instruction { opcode, target: x, left: y, right: @register() }
+    :immediate => (Instruction { opcode, target: x, left: y }, @value())
+    :branch => (Instruction { opcode, left: x, right: y }, @value())
+    else => (Instruction { opcode, target: x, left: y, right: @register() }, :number(0))
   }
 }
 
 // Reads `[y]`, `[y+n]` or `[y-n]`.
-fn Parser.cell(edit self) -> (Register, Word) {
+fn Parser.cell(edit self) -> (Register, Value) {
   @demand("[")
   base = @register()
-  offset: Word = if @accept("+") { @number() } else if @accept("-") { 0 -% @number() } else { 0 }
+  offset: Value = if @accept("+") {
+    @value()
+  } else if @accept("-") {
+    :number(0 -% @number())
+  } else {
+    :number(0)
+  }
+
   @demand("]")
   (base, offset)
 }
@@ -121,12 +158,23 @@ fn register_named(name: Str) -> Register? {
   Register.of(try digits.parse_digits(10))
 }
 
-fn Parser.number(edit self) -> Word {
-  written = if @accept("-") { "-{@token()}" } else { @token() }
-  value_of(written) else fail Unexpected { wanted: "a number from -32768 to 65535", found: written }
+fn Parser.value(edit self) -> Value {
+  if @is_at_number() {
+    :number(@number())
+  } else {
+    :label(as_name(@token(), "a number or a label"))
+  }
 }
 
-fn value_of(number: Str) -> Word? {
+fn Parser.is_at_number(edit self) -> Bool { @peek() is some('0'..='9' | '-') }
+
+fn Parser.number(edit self) -> Word {
+  written = if @accept("-") { "-{@token()}" } else { @token() }
+  parse_number(written)
+    else fail Unexpected { wanted: "a number from -32768 to 65535", found: written }
+}
+
+fn parse_number(number: Str) -> Word? {
   if number.strip_prefix("0x") is some(digits) { return Word.of(try digits.parse_digits(16)) }
   if number.strip_prefix("-") is some(digits) {
     magnitude = try digits.parse_digits(10)
