@@ -74,3 +74,89 @@ test "any program's listing reads back as the same instructions and the same dat
   expect reread.instructions == loaded.instructions
   expect reread.starting_memory() == loaded.starting_memory()
 }
+
+// Writes a number in one of the ways that assembly allows.
+fn spelled(edit rng: random.Rng, number: Int) -> Text {
+  match rng.below(4) {
+    0 => "0x{number.hex(1)}"
+    1 => "0x{number.hex(4).upper_ascii()}"
+    2 if number >= 32768 => "{number - 65536}"
+    else => "{number}"
+  }
+}
+
+// The word at address N is labeled `wN`, if there's one.
+fn word_or_label(edit rng: random.Rng, number: Int, words: Map<Int, Int>) -> Text {
+  if words.has(number) and rng.below(3) > 0 { "w{number}" } else { spelled(edit rng, number) }
+}
+
+// This goes by README.md's table, and not by the listing. Instruction N is labeled `iN`, and a `~`
+// is where blanks may be.
+fn written_out(edit rng: random.Rng, bytes: [u8], words: Map<Int, Int>) -> Text {
+  (x, y, n) = ("r{bytes[1] / 16}", "r{bytes[1] % 16}", 256 * Int(bytes[2]) + bytes[3])
+  number = word_or_label(edit rng, n, words)
+  destination = if rng.below(3) > 0 { "i{n}" } else { spelled(edit rng, n) }
+  offset = if rng.below(3) > 0 { "+~{number}" } else if n == 0 { "" } else { "-~{65536 - n}" }
+  match bytes[0] {
+    0x00 => "halt"
+    0x01 => "set ~{x}~,~{number}"
+    0x02 => "addi ~{x}~,~{y}~,~{number}"
+    0x10..=0x17 => {
+      names: List<Str> = ["add", "sub", "mul", "band", "bor", "bxor", "shl", "shr"]
+      "{names[bytes[0] - 0x10]} ~{x}~,~{y}~,~r{n}"
+    }
+    0x20 | 0x21 => "{["load", "store"][bytes[0] - 0x20]} ~{x}~,~[~{y}~{offset}~]"
+    0x30 => "jump ~{destination}"
+    else => "{["jeq", "jne", "jlt"][bytes[0] - 0x31]} ~{x}~,~{y}~,~{destination}"
+  }
+}
+
+fn scattered(edit rng: random.Rng, lines: [Text]) -> Text {
+  blanks: List<Str> = ["", "", " ", "\t", " \t "]
+  endings: List<Str> = ["\n", "\r", "\r\n", "\n\n", "# i0: [0] = é\r"]
+  var text = ""
+  for line in lines {
+    for piece in "~{line}".split('~') { text.add("{piece}{blanks[rng.below(blanks.size)]}") }
+    text.add(endings[rng.below(endings.size)])
+  }
+
+  text
+}
+
+test "however a program is written, a label gives the same as its number" (seed: u64) {
+  var rng = random.new(seed), lines = List<Text>()
+  code = model.random_program(edit rng)
+  words = model.random_data(edit rng)
+  for address in 0..code.size / 4 {
+    written = written_out(edit rng, code[4 * address..4 * address + 4], words)
+    match rng.below(3) {
+      0 => lines.push("i{address}~:~{written}")
+      1 => lines.append(["i{address}~:", written])
+      else => lines.append(["i{address}~:", "{address} ~{written}"])
+    }
+  }
+
+  lines.push("i{code.size / 4}:")
+  for address, word in words {
+    line = "w{address}~:~[~{spelled(edit rng, address)}~]~=~{word_or_label(edit rng, word, words)}"
+    lines.insert(rng.below(lines.size + 1), line)
+  }
+
+  expect assemble(scattered(edit rng, lines)) == program.load_with_data(code, words)
+}
+
+test "any text is refused on one of its lines, or has a listing that reads back" (picks: List<u8>) {
+  pieces: List<Str> = [
+    "\n", "\n", "\nhalt\n", "\njump ", "\nset r1, ", "\nload r1, [r2", "\n[1] = ", "\na:", "\nb:",
+    "a", "b", "0", "1", "65535", "0x", "-", "+", ",", "]", ":", " ", "#", "é",
+  ]
+  text = picks.map(pick => pieces[pick % pieces.size]).join("")
+  assembled = assemble(text) catch Mistake(mistake) {
+    expect not text.split('\n').list()[mistake.line_number - 1].cut('#').0.is_blank()
+    return
+  }
+
+  reread = assemble(assembled.listing())
+  expect reread.instructions == assembled.instructions
+  expect reread.starting_memory() == assembled.starting_memory()
+}
