@@ -8,9 +8,11 @@ Build it with `stet build`, which writes tmp/main.
 ## Using it
 A *placement* has a letter for each stage, from the bottom up. `A` is an arithmetic unit, `M` is a
 memory unit and a dot is a plain stage. It needs at least one `A` and one `M`. A program is a file
-of bytes, or `-` for standard input. With `-x`, the bytes are written in hex, as in examples/,
-and `#` starts a comment that runs to the end of its line. A line ends at a line feed, at a carriage
-return, or at a carriage return followed by a line feed, and a file may mix all three.
+of bytes, or `-` for standard input. With `-x`, the bytes are written in hex, and with `-a` or
+`--assembly`, the program is written in [assembly](#assembly). examples/ has some of each, and a
+command can't take both options. In either, `#` starts a comment that runs to the end of its line.
+A line ends at a line feed, at a carriage return, or at a carriage return followed by a line feed,
+and a file may mix all three.
 
 | Command | What it prints |
 |-|-|
@@ -19,7 +21,7 @@ return, or at a carriage return followed by a line feed, and a file may mix all 
 | `run PROGRAM PLACEMENT` | only the finishing time, the registers and the memory |
 | `compare PROGRAM PLACEMENT...` | each placement's time, fastest first |
 | `rank PROGRAM PLACEMENT` | the fastest and slowest of all the orders of those stages |
-| `list PROGRAM` | the instructions |
+| `list PROGRAM` | the instructions, and then the data |
 
 `--from N` starts a drawing at cycle N, and `--max-cycles N` stops a run there. Without it, a
 program that never halts runs until you stop it.
@@ -76,11 +78,56 @@ The same units can take twice as long in other places:
     MA...A        439  112.1%     238        1        61  ██████████████████████████████
     These are the fastest 3 of 60 arrangements, and the slowest.
 
+## Assembly
+This is examples/dot.asm. `tmp/main run -a examples/dot.asm ..A.MA` takes 315 cycles, and leaves 390
+in r5.
+
+    # The dot product of xs and ys, in r5.
+    xs: [100] = 3, 1, 4, 1, 5, 9, 2, 6, 5, 3, 5, 8, 9, 7, 9, 3
+    ys: [200] = 2, 7, 1, 8, 2, 8, 1, 8, 2, 8, 4, 5, 9, 1, 4, 5
+          set r2, 16
+    loop: load r3, [r1+xs]
+          load r4, [r1+ys]
+          mul r3, r3, r4
+          add r5, r5, r3
+          addi r1, r1, 1
+          jne r1, r2, loop
+
+A line holds an optional label, and then an instruction, data or nothing. Spaces and tabs may
+surround words and punctuation.
+- **Instructions** are written as `list` prints them, and as in [the table below](#the-machine), in
+  lower case. `[r1]` means `[r1+0]`, and `[r1-2]` means `[r1+65534]`. In place of a label, an
+  instruction may have its own address, as in a listing, and then that has to be right.
+- **A number** is decimal from -32768 to 65535, or `0x` and hex digits of either case up to 0xffff.
+  Negative numbers wrap.
+- **A label** is a name and a colon. A name has ASCII letters, digits and underscores, doesn't start
+  with a digit, and isn't `r` followed only by digits. Case matters. It's defined once, before or
+  after its uses. On a line of data, it names the first word's address. Any other label names the
+  next instruction, or the program's end if none follows.
+- **A label may stand for a number.** A jump or a branch takes an instruction's label. The other
+  instructions, and words of data, take a data label, though not after a minus.
+- **Data** is `[A] = w, w, …`, which puts one or more words in memory from the number A on, before
+  cycle 1. It may stand anywhere, and takes no cycles and no instruction addresses. No word may be
+  given twice, even as zero, or lie beyond address 65535. Every run of `compare` and `rank` starts
+  from the same data.
+
+`list` prints the instructions, and then `[A] = w` for each word that isn't zero, by address. Any
+listing reads back with `-a` as the same instructions and the same data.
+
+A program has at most 65,535 instructions, and may not jump beyond its end. A line may have
+1,000,000 bytes before its comment. A mistake exits with 2, and is reported with its line:
+
+    counterflow: line 2: the label "xs" names data, and not an instruction
+
+Reading stops at the first mistake. Only unknown labels, labels of the wrong kind and jumps outside
+the program wait for the end of the input, and then the earliest of those is reported.
+
 ## The machine
-There are 16 registers and 65,536 words of data memory. All have 16 bits and start at zero, and
-arithmetic wraps. An instruction is four bytes: the opcode, the registers x and y in one byte, and
-then either a number n, high byte first, or a register z. So `10 12 0003` is `add r1, r2, r3`.
-Unused fields are zero. Addresses in the program count instructions, and running off its end halts.
+There are 16 registers and 65,536 words of data memory. All have 16 bits and start at zero, apart
+from the program's data, and arithmetic wraps. An instruction is four bytes: the opcode, the
+registers x and y in one byte, and then either a number n, high byte first, or a register z. So
+`10 12 0003` is `add r1, r2, r3`. Unused fields are zero. Addresses in the program count
+instructions, and running off its end halts.
 
 | Opcode | Instruction | Effect | Unit | Cycles |
 |-|-|-|-|-|

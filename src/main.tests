@@ -38,8 +38,9 @@ test "a program may be written in hex" with scenarios {
 
 const examples = embed "../examples/"
 
-test "each example's comments say what its bytes do" {
-  for (_, text) in examples {
+test "each hex example's comments say what its bytes do" {
+  for (name, text) in examples {
+    if name == "dot.asm" { continue }
     comments = text.utf8_lossy().lines()[1..].map(line => line.cut('#').1?.words().list().join(" "))
     listing = program.load(hex.parse(text)).listing()
     expect listing.lines().map(line => some(line.words().list().join(" "))) == comments
@@ -567,5 +568,26 @@ test "a mistake in a label's use waits for the end of the input" with scenarios 
     ) == refusal("line 3: the word at address 11 has been given already")
     expect run_command("list -a -", input: "halt\njump xs\nset r1, missing\njump 9\nxs: [1] = 4\n")
       == refusal("line 2: the label \"xs\" names data, and not an instruction")
+  })
+}
+
+const dot_product: [u8] = embed "../examples/dot.asm"
+
+test "the dot product spends no cycles on its data" with scenarios {
+  with_tool(() => {
+    write_file("dot.asm", dot_product)
+    xs = "[100]=3 [101]=1 [102]=4 [103]=1 [104]=5 [105]=9 [106]=2 [107]=6 [108]=5 [109]=3 [110]=5 "
+      + "[111]=8 [112]=9 [113]=7 [114]=9 [115]=3"
+    ys = "[200]=2 [201]=7 [202]=1 [203]=8 [204]=2 [205]=8 [206]=1 [207]=8 [208]=2 [209]=8 [210]=4 "
+      + "[211]=5 [212]=9 [213]=1 [214]=4 [215]=5"
+    expected = lines("""
+      ..A.MA halted after 315 cycles
+      instructions: 98 retired, 2 flushed
+      results canceled: 176
+      stalls: 0
+      registers: r1=16 r2=16 r3=15 r4=5 r5=390
+      memory: {xs} {ys}
+      """)
+    expect run_command("run -a dot.asm ..A.MA") == CommandResult { stdout: expected }
   })
 }

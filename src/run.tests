@@ -65,8 +65,9 @@ test "data takes no cycles, so a program with data keeps time with the timed mod
   expect_same_timing(code, model.random_placement(edit rng), 300, model.random_data(edit rng))
 }
 
-test "the examples keep time with the timed model" {
-  for (_, text) in examples {
+test "the hex examples keep time with the timed model" {
+  for (name, text) in examples {
+    if name == "dot.asm" { continue }
     expect_same_timing(hex.parse(text), each("AM", "MA", "....AM", "M....A", "AMA.MA.."), 1000)
   }
 }
