@@ -20,7 +20,10 @@ pub data Unexpected { wanted: Text, found: Text }
 
 pub Unexpected is Shown {
   fn text(self) -> Text {
-    found = if @found.is_empty() { "nothing" } else { "\"{@found}\"" }
+    // Editors slip in byte-order marks and no-break spaces, which would look like no mistake at
+    // all.
+    visible = @found.replace("\u{feff}", `\u{feff}`).replace("\u{a0}", `\u{a0}`)
+    found = if visible.is_empty() { "nothing" } else { "\"{visible}\"" }
     "expected {@wanted}, but found {found}"
   }
 }

@@ -83,6 +83,8 @@ test "a mistake says what was expected and what was there" {
     ("HALT", "an instruction", "\"HALT\""),
     ("setr1, 5", "an instruction", "\"setr1\""),
     ("halt\u{c}", "an instruction", "\"halt\u{c}\""),
+    ("\u{feff}halt", "an instruction", `"\u{feff}halt"`),
+    ("jump\u{a0}0", "an instruction", `"jump\u{a0}0"`),
     ("7", "an instruction", "nothing"),
     ("0halt", "a number from -32768 to 65535", "\"0halt\""),
     ("halt r1", "the end of the line", "\"r1\""),
