@@ -2,11 +2,10 @@
 
 must only panic explicitly
 
-import ./instruction { Instruction, Word }
+import ./instruction { Instruction, Memory, Word }
 import ./program { Program, max_instructions }
 import ./source { Line }
 import ./syntax { Parsed, Statement, Unexpected, Value }
-import ./units { Memory }
 
 pub data Mistake { line_number: Int, problem: Problem }
 

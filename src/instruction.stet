@@ -17,6 +17,7 @@ pub const instruction_size = 4
 pub type Word = u16
 pub type Register = u8 where it < register_count
 pub type Registers = [Word; register_count]
+pub type Memory = [Word; 1 << 16]
 pub type Address = u16  // This counts instructions, and not bytes.
 
 pub type Unit = arithmetic | memory

@@ -8,12 +8,11 @@
 
 import ./clock { View, falls, has_moved, rises }
 import ./flight { Flight, Packet }
-import ./instruction { Address }
+import ./instruction { Address, Memory }
 import ./meaning { guess_of }
 import ./operands { is_in_order_from, is_on_wrong_path }
 import ./placement { Site }
 import ./stage { Stage, has_worked }
-import ./units { Memory }
 
 // This gets smaller in each cycle that a packet in stage `at` can't fall.
 pub spec fn longest_hold(stages: [Stage], fetcher: Address?, at: Int) -> Int {

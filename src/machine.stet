@@ -7,7 +7,7 @@ import ./distance {
   carrier, first_need, front, gets_on_or_waits, queue_moves_up, requests_ahead, work_left,
 }
 import ./flight { Binding, Flight, Packet }
-import ./instruction { Address, Register, Unit, Word }
+import ./instruction { Address, Memory, Register, Unit, Word }
 import ./jam {
   StageCycle, delay, entry_weight, flow, is_risky, is_safe, load, longest_hold, makes_no_risk,
   next_delay, pays_for_fetch, pays_for_packet, straight_run,
@@ -22,7 +22,7 @@ import ./route { is_on_route, nothing_out, route_ends }
 import ./stage { Signals, Stage, arbitrate, can_work, has_worked }
 import ./stores { is_memory_right }
 import ./supply { Need, carries, is_unmet, is_unmet_at, lacks }
-import ./units { Memory }
+import ./units
 
 pub type Event =
   | fetched(Address)

@@ -2,11 +2,10 @@
 // the proofs about a whole run start from them. None of this runs.
 
 import ./flight { Flight, Packet }
-import ./instruction { Address, Instruction }
+import ./instruction { Address, Instruction, Memory }
 import ./meeting { flight_after, packet_after }
 import ./placement { Site }
 import ./stage { Stage, has_worked }
-import ./units { Memory }
 
 pub spec type Move =
   | enter(Address, Instruction)

@@ -4,7 +4,7 @@
 // in machine.stet only decides how long a program takes.
 
 import ./flight { Binding, Flight, Packet }
-import ./instruction { Address, Instruction, Register, Registers, Unit, register_count }
+import ./instruction { Address, Instruction, Memory, Register, Registers, Unit, register_count }
 import ./moves { is_move }
 import ./operands {
   are_executed_safely, is_in_order_from, is_kept, is_on_wrong_path, is_turn_due, is_up_to_date,
@@ -12,7 +12,6 @@ import ./operands {
 }
 import ./placement { Placement, has_unit_from }
 import ./stage { Event, Signals, Stage, can_work, memory_after }
-import ./units { Memory }
 
 pub type Pipeline {
   pub readonly placement: Placement,

@@ -3,9 +3,9 @@
 must not panic
 
 import ./instruction {
-  Address, Instruction, Malformed, decode, instruction_size, is_instruction, is_read_from, Word,
+  Address, Instruction, Malformed, Memory, Word, decode, instruction_size, is_instruction,
+  is_read_from,
 }
-import ./units { Memory }
 
 // The address just past the last instruction has to fit in 16 bits too.
 pub const max_instructions = 65535

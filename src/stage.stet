@@ -1,10 +1,11 @@
 // One stage of the pipeline. Nothing here can see another stage.
 
 import ./flight { Binding, Flight, Packet }
+import ./instruction { Memory }
 import ./meeting { flight_after, is_settled, packet_after }
 import ./placement { Site }
 import ./meaning { cycles_of }
-import ./units { Memory, is_execution, with_store }
+import ./units { is_execution, with_store }
 
 // What a stage has just done, for the pictures and the counts.
 pub type Event =

@@ -5,12 +5,12 @@
 // register file, by the executed stores that are still in the pipeline.
 
 import ./flight { Flight }
-import ./instruction { Word }
+import ./instruction { Memory, Word }
 import ./meaning { value_of }
 import ./moves { Move, is_move }
 import ./operands { are_executed_safely }
 import ./stage { Stage, memory_after }
-import ./units { Memory, with_store }
+import ./units { with_store }
 
 // The word that the nearest executed store put in `cell`, looking up from stage `from`.
 spec fn stored(stages: [Stage], from: Int, cell: Word) -> Word? {

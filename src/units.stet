@@ -1,10 +1,8 @@
 // What the arithmetic and memory units compute. All of it wraps at 16 bits.
 
 import ./flight { Binding, Flight, Packet }
-import ./instruction { Address, Instruction, Word }
+import ./instruction { Address, Instruction, Memory, Word }
 import ./meaning { cell_of, guess_of, next_of, value_of }
-
-pub type Memory = [Word; 1 << 16]
 
 // The fetcher guesses that a branch backward is taken, as a loop's is, and that one forward isn't.
 pub fn guess_next(address: Address, fetched: Instruction) -> Address {
