@@ -161,7 +161,7 @@ passes every instruction. Each packet answers the two oldest. Two more things tr
   and each load, store or branch holds it up until that has been executed.
 
 ## What's proved
-These hold for every program and placement, however long the run.
+These hold for every program and placement, whatever the data, and however long the run.
 - **Nothing passes uncompared.** Only one thing crosses between two stages in a cycle, and it's
   compared with what it lands beside.
 - **Each operand comes from the latest earlier writer.** It's the value of the nearest instruction
@@ -174,8 +174,9 @@ These hold for every program and placement, however long the run.
 - **Memory is used in program order.** A load or a store only runs once every earlier load, store and
   branch has, and never while a redirect is coming down toward it.
 - **A placement can't change the answer.** The registers are always those of a machine that runs one
-  instruction at a time, at some point in its run. A run only halts where that machine does, and
-  then it has the same registers and memory.
+  instruction at a time from the program's data, at some point in its run. A run only halts where
+  that machine does, and then it has the same registers and memory. Each run starts with just that
+  data in memory.
 - **Decisions are local.** What a stage holds after a cycle follows from how it and its two neighbors
   began the cycle, by the three steps above, and for a load from memory. The fetcher's guesses and the
   queue of requests follow their rules too. A run starts empty, and no cycle follows its halt.
@@ -189,13 +190,23 @@ These hold for every program and placement, however long the run.
   has the fields that its bytes give, and never jumps outside itself.
 - **The reader of hex knows which line it's on, and whether it's in a comment,** with any mix of line
   endings. Each ends a comment, and counts once. The bytes and errors that it gives are only tested.
+- **Assembly is split into the right lines,** with any mix of endings. Each line comes out with its
+  number as soon as it ends or its comment begins, and is too long just if more than 1,000,000 bytes
+  come before that. A last line with no ending is only tested.
+- **A label gives the same as its number.** Once the lines have been parsed, each label names the
+  address that this page gives it, each use becomes that address, and memory has the words that were
+  given and otherwise zeros. No jump leaves the program. What a line parses to is only tested.
+- **The assembler refuses just the mistakes on this page,** among lines that parse. A wrong address,
+  a repeated label or word, and an instruction or a word too many are refused on their own line. Of
+  the mistakes that wait, the earliest line is reported. No line can crash the parser or the
+  assembler. The messages, and that a command then stops reading, are only tested.
 - **`rank` refuses just the stages that have more arrangements than its limit,** before it tries any.
   The count is exact up to 2^63 − 1, a larger one is known to be larger, and no placement can crash
   it. That `rank` otherwise tries exactly that many, and the refusal's words, are only tested.
 
-The machine's proofs start from a program's bytes and a list of units, and stop at its state. They
-take the machine's meaning from src/meaning.stet, and a cycle's from src/clock.stet, src/meeting.stet
-and `has_worked` in src/stage.stet.
+The machine's proofs start from a program's instructions and data and a list of units, and stop at
+its state. They take the machine's meaning from src/meaning.stet, and a cycle's from src/clock.stet,
+src/meeting.stet and `has_worked` in src/stage.stet.
 
 ## What's only tested
 - **That the next instruction retires soon.** The proof gives no useful limit. The tests allow about
@@ -208,4 +219,7 @@ and `has_worked` in src/stage.stet.
   in each cycle.
 - The pictures and the counts. Every frame and chart cell of a random run is compared with the timed
   model.
+- **That a listing reads back, and that assembly gives the same output as bytes.** The tests read
+  back each opcode with every choice of registers, and with every number. They also try random
+  programs and data, written with random labels, numbers and spacing, and the largest program.
 - The reading of files, hex and placements, the ranking, and the exit codes.

@@ -20,8 +20,7 @@ pub data Unexpected { wanted: Text, found: Text }
 
 pub Unexpected is Shown {
   fn text(self) -> Text {
-    // Editors slip in byte-order marks and no-break spaces, which would look like no mistake at
-    // all.
+    // Editors slip in byte-order marks and no-break spaces, which a terminal wouldn't show.
     visible = @found.replace("\u{feff}", `\u{feff}`).replace("\u{a0}", `\u{a0}`)
     found = if visible.is_empty() { "nothing" } else { "\"{visible}\"" }
     "expected {@wanted}, but found {found}"
@@ -29,6 +28,8 @@ pub Unexpected is Shown {
 }
 
 pub fn parse(code: Str) -> Parsed {
+  claim never panics
+
   (before, after) = code.cut(':')
   label: Text? = if after is none {
     none
