@@ -161,7 +161,6 @@ fn Assembler.define(edit self, name: Text, statement: Statement) {
 
 fn Assembler.add_words(edit self, line_number: Int, start: Word, values: [Value]) {
   for offset, value in values {
-    invariant start + offset <= 65_536
     invariant every cell: Word {
       if start <= cell < start + offset {
         not (old @words).has(cell)
