@@ -1,9 +1,7 @@
 # Notes
 
 ## Open questions
-1. Is a minus in assembly a number's sign, or punctuation? The ticket allows either reading. For now
-   it's punctuation, so a blank may follow it, and in `[r1-n]` it subtracts any number n: `[r1-0x10]`
-   and `[r1-40000]` are accepted. Elsewhere, `-0x10` and `-40000` are mistakes.
+None.
 
 ## What must always hold
 1. An instruction and a result never pass each other without being compared.
@@ -21,6 +19,9 @@
 9. Any program's listing reads back as the same instructions and the same data.
 10. A program without data gives the same output in assembly as in bytes, and a label gives the same
     as its number.
+11. No `a` ever executes a `mul`.
+12. A program that has no `mul` runs the same, cycle for cycle, with `a` in a stage as with `A`
+    there.
 
 ## Other rules
 - There's a clock, but what a stage does in a cycle depends only on itself and its two neighbors. No
@@ -30,7 +31,9 @@
 - An instruction that has been executed cancels the old value of its register, and puts its own in
   that place. Otherwise a later instruction that had asked for the register would starve.
 - There may be several units of a kind. A stage has at most one unit, and a placement needs at least
-  one of each kind.
+  one `A` and one `M`, whatever the program. An `a` doesn't count as its `A`.
+- A `mul`'s last unit is the highest `A`, even if there's an `a` above it. For other arithmetic and
+  for a branch, it's the highest stage that has either.
 - The finishing time is the cycle in which the halt retires. That halt counts as an instruction, even
   if the program only ran off its end. An empty program is just that halt.
 - A program has at most 65,535 instructions, so that every address fits in 16 bits. It's checked
@@ -38,6 +41,8 @@
   Reading stops at the first byte too many, or the first mistake in hex, even if the input never ends.
 - A line of assembly is judged as soon as it ends or its comment begins. Of two mistakes on one line,
   one in how it's written comes before a repeated label or word.
+- A minus in assembly is punctuation, so a blank may follow it, and `[r1-n]` subtracts any number n,
+  as in `[r1-0x10]` and `[r1-40000]`. Elsewhere, `-0x10` and `-40000` are mistakes.
 - An instruction's name may be a label, and so may `r` and `R1`. `r01` is neither a register nor a
   name. The address before an instruction, like that of data, may be any number, but not a label.
 - Labels have no limit on their number, so an endless input of new ones is read until memory runs
@@ -58,7 +63,8 @@
   program, so it doesn't wait for input, and a mistake in the program goes unreported.
 - `--max-arrangements` goes up to 9,223,372,036,854,775,807. A refusal gives any number up to that,
   and says "too many" in place of a larger one.
-- Placements that tie stay in the order given, which for `rank` is alphabetical, with the dot first.
+- Placements that tie stay in the order given. For `rank`, which treats `a` and `A` as different
+  stages, that's letter by letter: the dot, then `A`, then `M`, then `a`.
 - Runs that reach `--max-cycles` come last, with `>` before their time. They all tie, so `rank` calls
   none of them the fastest or the slowest.
 - The final state lists only the registers and words that aren't zero. After `--max-cycles`, memory
