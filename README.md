@@ -99,7 +99,8 @@ surround words and punctuation.
   lower case. `[r1]` means `[r1+0]`, and `[r1-2]` means `[r1+65534]`. In place of a label, an
   instruction may have its own address, as in a listing, and then that has to be right.
 - **A number** is decimal from -32768 to 65535, or `0x` and hex digits of either case up to 0xffff.
-  Negative numbers wrap.
+  Negative numbers wrap. A minus is punctuation, so a blank may follow it, and `[r1-n]` subtracts any
+  number n.
 - **A label** is a name and a colon. A name has ASCII letters, digits and underscores, doesn't start
   with a digit, and isn't `r` followed only by digits. Case matters. It's defined once, before or
   after its uses. On a line of data, it names the first word's address. Any other label names the

@@ -591,3 +591,15 @@ test "the dot product spends no cycles on its data" with scenarios {
     expect run_command("run -a dot.asm ..A.MA") == CommandResult { stdout: expected }
   })
 }
+
+test "a minus is punctuation, and subtracts any number from a base" with scenarios {
+  with_tool(() => {
+    text = "load r1, [r2-0x10]\nstore r1, [r2 - 40000]\nset r3, - 5\n"
+    expected = lines("""
+      0  load r1, [r2+65520]
+      1  store r1, [r2+25536]
+      2  set r3, 65531
+      """)
+    expect run_command("list -a -", input: text) == CommandResult { stdout: expected }
+  })
+}
