@@ -5,7 +5,7 @@ import ./flight { Flight, Packet }
 import ./instruction { Address, Register }
 import ./meaning { guess_of }
 import ./meeting { flight_after, packet_after }
-import ./placement { Site }
+import ./site { Site }
 import ./stage { Stage }
 
 // How a stage begins a cycle. The fetcher and the register file are described in the same way.
@@ -16,8 +16,7 @@ pub spec data View { flight: Flight?, offers_flight: Bool, packet: Packet }
 pub spec fn view_of(holder: Stage, site: Site) -> View {
   offers_flight = holder.flight is some(flight)
     and (flight.is_executed
-      or (flight.cycles_worked == 0
-        and not (site.is_last and site.unit == flight.instruction.unit())))
+      or (flight.cycles_worked == 0 and not site.is_last_for(flight.instruction.job())))
   View { flight: holder.flight, offers_flight, packet: holder.packet }
 }
 

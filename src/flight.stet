@@ -1,7 +1,7 @@
 // The two things that travel: an instruction in flight, which climbs, and a packet of results,
 // which descends.
 
-import ./instruction { Address, Instruction, Register, Unit, Word }
+import ./instruction { Address, Instruction, Job, Register, Word }
 import ./meaning { cell_of }
 
 pub data Binding { register: Register, value: Word }
@@ -45,7 +45,7 @@ pub data Flight {
 
 // A halt or a jump needs no unit, so it starts as executed.
 pub fn Flight.new(address: Address, instruction: Instruction) -> Flight {
-  Flight { address, instruction, is_executed: instruction.unit() is none }
+  Flight { address, instruction, is_executed: instruction.job() is none }
 }
 
 pub fn Flight.wants(self, register: Register) -> Bool {
@@ -56,7 +56,7 @@ pub fn Flight.wants(self, register: Register) -> Bool {
 }
 
 // A load or a store needs the turn, which keeps memory in program order and off wrong paths.
-pub fn Flight.needs_turn(self) -> Bool { @instruction.unit() == Unit.memory }
+pub fn Flight.needs_turn(self) -> Bool { @instruction.job() == Job.memory }
 
 // A branch can be executed without the turn, but doesn't let it past until then.
 pub fn Flight.holds_up_turn(self) -> Bool {

@@ -20,39 +20,31 @@ pub type Registers = [Word; register_count]
 pub type Memory = [Word; 1 << 16]
 pub type Address = u16  // This counts instructions, and not bytes.
 
-pub type Unit = arithmetic | memory
+// What an instruction needs a unit for.
+pub type Job = arithmetic | multiplication | memory
 
-// Says which fields an instruction uses, and which kind of unit executes it.
-pub table Form | unit: Unit? {
-  bare         | none
-  jump         | none
-  constant     | :arithmetic
-  immediate    | :arithmetic
-  registers    | :arithmetic
-  branch       | :arithmetic
-  load         | :memory
-  store        | :memory
-}
+// Says which fields an instruction uses.
+pub type Form = bare | jump | constant | immediate | registers | branch | load | store
 
 // `cycles` is how long a unit works on the instruction.
-pub table Opcode | code: u8 | form: Form | cycles: u8 {
-  halt           | 0x00     | :bare      | 0
-  set            | 0x01     | :constant  | 1
-  addi           | 0x02     | :immediate | 1
-  add            | 0x10     | :registers | 1
-  sub            | 0x11     | :registers | 1
-  mul            | 0x12     | :registers | 4
-  band           | 0x13     | :registers | 1
-  bor            | 0x14     | :registers | 1
-  bxor           | 0x15     | :registers | 1
-  shl            | 0x16     | :registers | 1
-  shr            | 0x17     | :registers | 1
-  load           | 0x20     | :load      | 3
-  store          | 0x21     | :store     | 3
-  jump           | 0x30     | :jump      | 0
-  jeq            | 0x31     | :branch    | 1
-  jne            | 0x32     | :branch    | 1
-  jlt            | 0x33     | :branch    | 1
+pub table Opcode | code: u8 | form: Form | job: Job?       | cycles: u8 {
+  halt           | 0x00     | :bare      | none            | 0
+  set            | 0x01     | :constant  | :arithmetic     | 1
+  addi           | 0x02     | :immediate | :arithmetic     | 1
+  add            | 0x10     | :registers | :arithmetic     | 1
+  sub            | 0x11     | :registers | :arithmetic     | 1
+  mul            | 0x12     | :registers | :multiplication | 4
+  band           | 0x13     | :registers | :arithmetic     | 1
+  bor            | 0x14     | :registers | :arithmetic     | 1
+  bxor           | 0x15     | :registers | :arithmetic     | 1
+  shl            | 0x16     | :registers | :arithmetic     | 1
+  shr            | 0x17     | :registers | :arithmetic     | 1
+  load           | 0x20     | :load      | :memory         | 3
+  store          | 0x21     | :store     | :memory         | 3
+  jump           | 0x30     | :jump      | none            | 0
+  jeq            | 0x31     | :branch    | :arithmetic     | 1
+  jne            | 0x32     | :branch    | :arithmetic     | 1
+  jlt            | 0x33     | :branch    | :arithmetic     | 1
 }
 
 // An instruction reads `left` and `right`, and writes `target`. In a load or a store, `left` is the
@@ -122,11 +114,12 @@ pub fn decode(bytes: [u8]) -> Instruction {
   }
 }
 
-pub fn Instruction.unit(self) -> Unit? {
-  claim (result == Unit.memory) == (@opcode is :load | :store)
+pub fn Instruction.job(self) -> Job? {
+  claim (result == Job.multiplication) == (@opcode is :mul)
+  claim (result == Job.memory) == (@opcode is :load | :store)
   claim (result is none) == (@opcode is :halt | :jump)
 
-  @opcode.form.unit
+  @opcode.job
 }
 
 // Returns the address that a jump or a branch names.

@@ -11,7 +11,7 @@ import ./flight { Flight, Packet }
 import ./instruction { Address, Memory }
 import ./meaning { guess_of }
 import ./operands { is_in_order_from, is_on_wrong_path }
-import ./placement { Site }
+import ./site { Site }
 import ./stage { Stage, has_worked }
 
 // This gets smaller in each cycle that a packet in stage `at` can't fall.

@@ -7,7 +7,7 @@ import ./distance {
   carrier, first_need, front, gets_on_or_waits, queue_moves_up, requests_ahead, work_left,
 }
 import ./flight { Binding, Flight, Packet }
-import ./instruction { Address, Memory, Register, Unit, Word }
+import ./instruction { Address, Job, Memory, Register, Word }
 import ./jam {
   StageCycle, delay, entry_weight, flow, is_risky, is_safe, load, longest_hold, makes_no_risk,
   next_delay, pays_for_fetch, pays_for_packet, straight_run,
@@ -268,7 +268,7 @@ fn Machine.fetch(edit self, report: fn(Event)) {
 
   @requests.add(fetched.left)
   @requests.add(fetched.right)
-  if fetched.unit() == Unit.memory { @requests.turn = true }
+  if fetched.job() == Job.memory { @requests.turn = true }
 
   report(:fetched(address))
   @pipeline.enter(address, fetched, event => report(:in_stage(0, event)))

@@ -4,7 +4,7 @@
 import ./flight { Flight, Packet }
 import ./instruction { Address, Instruction, Memory }
 import ./meeting { flight_after, packet_after }
-import ./placement { Site }
+import ./site { Site }
 import ./stage { Stage, has_worked }
 
 pub spec type Move =

@@ -72,7 +72,7 @@ pub spec fn are_executed_safely(stages: [Stage]) -> Bool {
   every at in 0..stages.size {
     if stages[at].flight is some(flight)
         and flight.is_executed
-        and flight.instruction.unit() is not none {
+        and flight.instruction.job() is not none {
       flight.has_operands()
         and (not flight.needs_turn()
           or (is_in_order_from(stages, at + 1) and not is_on_wrong_path(stages, at)))

@@ -2,7 +2,7 @@
 
 must not panic
 
-import ./instruction { Unit }
+import ./site { Unit }
 
 // The different orders of `a` arithmetic units, `m` memory units and `dots` plain stages. Any of
 // the three kinds may come first, and the rest follow in any order.

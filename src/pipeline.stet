@@ -4,13 +4,14 @@
 // in machine.stet only decides how long a program takes.
 
 import ./flight { Binding, Flight, Packet }
-import ./instruction { Address, Instruction, Memory, Register, Registers, Unit, register_count }
+import ./instruction { Address, Instruction, Memory, Register, Registers, register_count }
 import ./moves { is_move }
 import ./operands {
   are_executed_safely, is_in_order_from, is_kept, is_on_wrong_path, is_turn_due, is_up_to_date,
   kept_below, unchanged_above,
 }
 import ./placement { Placement, has_unit_from }
+import ./site { Unit }
 import ./stage { Event, Signals, Stage, can_work, memory_after }
 
 pub type Pipeline {
@@ -22,7 +23,7 @@ pub type Pipeline {
   // An instruction that hasn't been executed hasn't passed the last unit that can execute it.
   claim every at, holder in @stages {
     if holder.flight is some(flight) and not flight.is_executed {
-      flight.instruction.unit() is some(unit) and has_unit_from(@placement.sites, at, unit)
+      flight.instruction.job() is some(job) and has_unit_from(@placement.sites, at, job)
     }
   }
   // Each operand, and each result, is from the latest earlier instruction that writes its register.

@@ -3,35 +3,33 @@
 
 must only panic explicitly
 
-import ./instruction { Unit }
+import ./instruction { Job }
 import ./orders { count_orders, orders_of }
-
-// All that a stage knows about the placement.
-pub data Site {
-  unit: Unit?,
-  is_last: Bool,  // No stage above this one has the same kind of unit.
-}
+import ./site { Site, Unit, is_able }
 
 pub type Placement { pub readonly sites: List<Site> }
-  claim has_unit_from(@sites, 0, :arithmetic) and has_unit_from(@sites, 0, :memory)
+  claim every job: Job { has_unit_from(@sites, 0, job) }
   claim every at, site in @sites {
-    site.is_last == (site.unit is some(unit) and not has_unit_from(@sites, at + 1, unit))
+    every job: Job {
+      site.is_last_for(job) == (site.can_do(job) and not has_unit_from(@sites, at + 1, job))
+    }
   }
 
-// There's such a unit in stage `from`, or above it.
-pub spec fn has_unit_from(sites: [Site], from: Int, unit: Unit) -> Bool {
-  any at in 0..sites.size { at >= from and sites[at].unit == unit }
+// There's a unit for that job in stage `from`, or above it.
+pub spec fn has_unit_from(sites: [Site], from: Int, job: Job) -> Bool {
+  any at in 0..sites.size { at >= from and sites[at].can_do(job) }
 }
 
 pub fn Placement.of(units: [Unit?]) -> Placement? {
   claim (result is not none) == (units.has(Unit.arithmetic) and units.has(Unit.memory))
   claim if result is some(placed) { placed.sites.map(site => site.unit) == units }
 
-  last_arithmetic = try units.find_last_where(unit => unit == Unit.arithmetic)
-  last_memory = try units.find_last_where(unit => unit == Unit.memory)
+  last_arithmetic = try units.find_last_where(unit => is_able(unit, :arithmetic))
+  last_multiplier = try units.find_last_where(unit => is_able(unit, :multiplication))
+  last_memory = try units.find_last_where(unit => is_able(unit, :memory))
   sites = List.filled_by(units.size, at => Site {
     unit: units[at],
-    is_last: at == last_arithmetic or at == last_memory,
+    last_for: [at == last_arithmetic, at == last_multiplier, at == last_memory],
   })
 
   Placement { sites }

@@ -10,7 +10,7 @@ test "a placement prints as it was written" {
 
 test "only the highest unit of each kind is the last" {
   placement = Placement.read("AM.AMA.") else panic("it's valid")
-  expect placement.sites.map(site => site.is_last)
+  expect placement.sites.map(site => site.last_for.has(true))
     == [false, false, false, false, true, true, false]
 }
 

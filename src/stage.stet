@@ -3,8 +3,8 @@
 import ./flight { Binding, Flight, Packet }
 import ./instruction { Memory }
 import ./meeting { flight_after, is_settled, packet_after }
-import ./placement { Site }
 import ./meaning { cycles_of }
+import ./site { Site }
 import ./units { is_execution, with_store }
 
 // What a stage has just done, for the pictures and the counts.
@@ -55,7 +55,7 @@ pub spec fn can_work(holder: Stage, site: Site) -> Bool {
   holder.flight is some(flight)
     and not flight.is_executed
     and flight.is_ready()
-    and flight.instruction.unit() == site.unit
+    and site.can_do(flight.instruction.job())
 }
 
 // What one cycle of a unit does. It executes its instruction once it has spent that opcode's cycles
@@ -100,16 +100,17 @@ pub fn Stage.work(edit self, site: Site, edit memory: Memory, report: fn(Event))
     (old @flight) is some(before)
       and not before.is_executed
       and before.is_ready()
-      and before.instruction.unit() == site.unit
+      and site.can_do(before.instruction.job())
   }
 
   claim has_worked(old self, site, old memory, self)
   claim memory == memory_after(old self, site, old memory)
 
   edit flight = @flight else return
-  if flight.is_executed or flight.instruction.unit() != site.unit { return }
+  job = flight.instruction.job()
+  if flight.is_executed or not site.can_do(job) { return }
   if not flight.is_ready() {
-    if site.is_last { report(:stalled) }
+    if site.is_last_for(job) { report(:stalled) }
     return
   }
 
@@ -184,8 +185,8 @@ pub fn Stage.signals(self, site: Site) -> Signals {
 
 // An instruction that isn't ready moves on to a later unit, if there is one.
 fn may_leave(flight: Flight, site: Site) -> Bool {
-  is_last_chance = site.is_last and flight.instruction.unit() == site.unit
-  flight.is_executed or (flight.cycles_worked == 0 and not is_last_chance)
+  flight.is_executed
+    or (flight.cycles_worked == 0 and not site.is_last_for(flight.instruction.job()))
 }
 
 // Only one thing crosses between two stages in a cycle. If an instruction and a packet both did,

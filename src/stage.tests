@@ -60,9 +60,9 @@ test "a redirect flushes the instruction, which leaves the results alone" {
   expect meeting(fetched(add_r1_r1_r1), packet) == Stage { packet }
 }
 
-const early_adder = Site { unit: :arithmetic, is_last: false }
-const last_adder = Site { unit: :arithmetic, is_last: true }
-const last_memory = Site { unit: :memory, is_last: true }
+const early_adder = Site { unit: :arithmetic, last_for: [false, false, false] }
+const last_adder = Site { unit: :arithmetic, last_for: [true, true, false] }
+const last_memory = Site { unit: :memory, last_for: [false, false, true] }
 
 // Works for a cycle, with 99 in word 10 of memory.
 fn Stage.events_of_work(edit self, site: Site) -> List<Event> {
@@ -87,7 +87,7 @@ test "a load waits for the turn, works for three cycles, and gives the turn back
   stage.accept_packet(Packet { has_turn: true }, _ => {})
   for _ in 0..2 {
     expect stage.events_of_work(last_memory) == [:worked]
-    expect not stage.signals(Site { ..last_memory, is_last: false }).offers_flight
+    expect not stage.signals(Site { ..last_memory, last_for: [false; 3] }).offers_flight
   }
 
   expect stage.events_of_work(last_memory) is [:executed(_)]
