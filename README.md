@@ -6,13 +6,15 @@ compares how long a program takes with the arithmetic and memory units in differ
 Build it with `stet build`, which writes tmp/main.
 
 ## Using it
-A *placement* has a letter for each stage, from the bottom up. `A` is an arithmetic unit, `M` is a
-memory unit and a dot is a plain stage. It needs at least one `A` and one `M`. A program is a file
-of bytes, or `-` for standard input. With `-x`, the bytes are written in hex, and with `-a` or
-`--assembly`, the program is written in [assembly](#assembly). examples/ has some of each, and a
-command can't take both options. In either, `#` starts a comment that runs to the end of its line.
-A line ends at a line feed, at a carriage return, or at a carriage return followed by a line feed,
-and a file may mix all three.
+A *placement* has a letter for each stage, from the bottom up. `A` is an arithmetic unit, `a` is one
+with no multiplier, `M` is a memory unit and a dot is a plain stage. It needs at least one `A` and
+one `M`, whatever the program.
+
+A program is a file of bytes, or `-` for standard input. With `-x`, the bytes are written in hex,
+and with `-a` or `--assembly`, the program is written in [assembly](#assembly). examples/ has some
+of each, and a command can't take both options. In either, `#` starts a comment that runs to the end
+of its line. A line ends at a line feed, at a carriage return, or at a carriage return followed by a
+line feed, and a file may mix all three.
 
 | Command | What it prints |
 |-|-|
@@ -27,7 +29,8 @@ and a file may mix all three.
 program that never halts runs until you stop it.
 
 `rank` tries every arrangement, or none. If the stages have more than `--max-arrangements N`, which
-is 10,000,000 by default, it says at once how many they have, and exits with 2.
+is 10,000,000 by default, it says at once how many they have, and exits with 2. It treats `a` and
+`A` as different stages, and orders ties letter by letter: the dot, then `A`, then `M`, then `a`.
 
 Here the add has just replaced an obsolete r1 with its own value, while the store takes that value
 two stages further down:
@@ -77,6 +80,13 @@ The same units can take twice as long in other places:
     .AMA..        207    0.0%       2        3        94  ███████████████
     MA...A        439  112.1%     238        1        61  ██████████████████████████████
     These are the fastest 3 of 60 arrangements, and the slowest.
+
+Leaving out a multiplier can cost time:
+
+    $ tmp/main compare -a examples/dot.asm .aMA .AMA
+    placement  cycles  slower  stalls  flushed  canceled
+    .AMA          317    0.0%       0        3       128  ███████████████████████████
+    .aMA          359   13.2%       0        1       144  ██████████████████████████████
 
 ## Assembly
 This is examples/dot.asm. `tmp/main run -a examples/dot.asm ..A.MA` takes 315 cycles, and leaves 390
@@ -133,16 +143,19 @@ instructions, and running off its end halts.
 | Opcode | Instruction | Effect | Unit | Cycles |
 |-|-|-|-|-|
 | 00 | `halt` | stop | none | |
-| 01 | `set x, n` | x = n | A | 1 |
-| 02 | `addi x, y, n` | x = y + n | A | 1 |
-| 10, 11 | `add`, `sub x, y, z` | x = y + z, or y − z | A | 1 |
+| 01 | `set x, n` | x = n | A, a | 1 |
+| 02 | `addi x, y, n` | x = y + n | A, a | 1 |
+| 10, 11 | `add`, `sub x, y, z` | x = y + z, or y − z | A, a | 1 |
 | 12 | `mul x, y, z` | x = y × z | A | 4 |
-| 13, 14, 15 | `band`, `bor`, `bxor x, y, z` | bitwise and, or, exclusive or | A | 1 |
-| 16, 17 | `shl`, `shr x, y, z` | y shifted by z bits, with zeros shifted in | A | 1 |
+| 13, 14, 15 | `band`, `bor`, `bxor x, y, z` | bitwise and, or, exclusive or | A, a | 1 |
+| 16, 17 | `shl`, `shr x, y, z` | y shifted by z bits, with zeros shifted in | A, a | 1 |
 | 20 | `load x, [y+n]` | x = memory[y + n] | M | 3 |
 | 21 | `store x, [y+n]` | memory[y + n] = x | M | 3 |
 | 30 | `jump n` | go to n | none | |
-| 31, 32, 33 | `jeq`, `jne`, `jlt x, y, n` | go to n if x = y, x ≠ y, or x < y unsigned | A | 1 |
+| 31, 32, 33 | `jeq`, `jne`, `jlt x, y, n` | go to n if x = y, x ≠ y, or x < y unsigned | A, a | 1 |
+
+A `mul` goes through an `a` as through a plain stage. So its last unit is the highest `A`, while for
+other arithmetic and for a branch it's the highest `A` or `a`.
 
 A stage holds one instruction, and one packet of up to two results. In each cycle:
 1. **Things move,** by one stage, into places that were empty when the cycle began. If an instruction

@@ -146,7 +146,7 @@ fn expect_local_decisions(before: Pipeline, after: Pipeline, letters: Str) {
     flight = before.stages[at].flight else continue
     above = before.stages[at + 1]
     packet_falls = before.stages[at].packet.is_empty() and not above.packet.is_empty()
-    can_wait = flight.cycles_worked == 0 and letters[at + 1..].has(unit_letter(flight))
+    can_wait = flight.cycles_worked == 0 and has_unit_for(letters[at + 1..], flight)
     rises = (flight.is_executed or can_wait) and above.flight is none and not packet_falls
     is_flushed = packet_falls and above.packet.redirect is not none
     expect after.stages[at].flight?.address
@@ -176,15 +176,19 @@ fn results_except(packet: Packet, target: Register?) -> List<Binding?> {
   [packet.first, packet.second].map(slot => if slot?.register == target { none } else { slot })
 }
 
-fn unit_letter(flight: Flight) -> u8 {
-  if flight.instruction.opcode is :load | :store { 'M' } else { 'A' }
+fn has_unit_for(letters: Str, flight: Flight) -> Bool {
+  match flight.instruction.opcode {
+    :load | :store => letters.has('M')
+    :mul => letters.has('A')
+    else => letters.has('A') or letters.has('a')
+  }
 }
 
 // This goes by the placement's text, and not by what the stages were told.
 fn expect_none_past_its_units(after: Pipeline, letters: Str) {
   for at, holder in after.stages {
     if holder.flight is some(flight) and not flight.is_executed {
-      expect letters[at..].has(unit_letter(flight))
+      expect has_unit_for(letters[at..], flight)
     }
   }
 }

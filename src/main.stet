@@ -15,7 +15,7 @@ import ./source { Splitter }
 
 // Emulates a counterflow pipeline, in which instructions climb while results descend.
 // A placement has a letter for each stage, from the bottom up, as in A..M.A: A is an arithmetic
-// unit, M is a memory unit, and a dot is a plain stage.
+// unit, a is one with no multiplier, M is a memory unit, and a dot is a plain stage.
 data Options {
   hex: Bool,              // the program is written in hex, with # before a comment
   assembly: Bool,         // the program is written in assembly, with labels and data

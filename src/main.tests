@@ -573,20 +573,24 @@ test "a mistake in a label's use waits for the end of the input" with scenarios 
 
 const dot_product: [u8] = embed "../examples/dot.asm"
 
+fn dot_product_data() -> Text {
+  xs = "[100]=3 [101]=1 [102]=4 [103]=1 [104]=5 [105]=9 [106]=2 [107]=6 [108]=5 [109]=3 [110]=5 "
+    + "[111]=8 [112]=9 [113]=7 [114]=9 [115]=3"
+  ys = "[200]=2 [201]=7 [202]=1 [203]=8 [204]=2 [205]=8 [206]=1 [207]=8 [208]=2 [209]=8 [210]=4 "
+    + "[211]=5 [212]=9 [213]=1 [214]=4 [215]=5"
+  "{xs} {ys}"
+}
+
 test "the dot product spends no cycles on its data" with scenarios {
   with_tool(() => {
     write_file("dot.asm", dot_product)
-    xs = "[100]=3 [101]=1 [102]=4 [103]=1 [104]=5 [105]=9 [106]=2 [107]=6 [108]=5 [109]=3 [110]=5 "
-      + "[111]=8 [112]=9 [113]=7 [114]=9 [115]=3"
-    ys = "[200]=2 [201]=7 [202]=1 [203]=8 [204]=2 [205]=8 [206]=1 [207]=8 [208]=2 [209]=8 [210]=4 "
-      + "[211]=5 [212]=9 [213]=1 [214]=4 [215]=5"
     expected = lines("""
       ..A.MA halted after 315 cycles
       instructions: 98 retired, 2 flushed
       results canceled: 176
       stalls: 0
       registers: r1=16 r2=16 r3=15 r4=5 r5=390
-      memory: {xs} {ys}
+      memory: {dot_product_data()}
       """)
     expect run_command("run -a dot.asm ..A.MA") == CommandResult { stdout: expected }
   })
@@ -601,5 +605,100 @@ test "a minus is punctuation, and subtracts any number from a base" with scenari
       2  set r3, 65531
       """)
     expect run_command("list -a -", input: text) == CommandResult { stdout: expected }
+  })
+}
+
+test "the dot product loses time where a multiplier is left out" with scenarios {
+  with_tool(() => {
+    write_file("dot.asm", dot_product)
+    expected = lines("""
+      placement  cycles  slower  stalls  flushed  canceled
+      ..a.MA        315    0.0%       0        2       176  ████████████████████████
+      .AMA          317    0.6%       0        3       128  ████████████████████████
+      .aMA          359   14.0%       0        1       144  ███████████████████████████
+      AAM.A         367   16.5%      33        3       144  ████████████████████████████
+      aaM.A         399   26.7%      33        3       160  ██████████████████████████████
+      """)
+    expect run_command("compare -a dot.asm .aMA .AMA aaM.A AAM.A ..a.MA")
+      == CommandResult { stdout: expected }
+
+    summary = lines("""
+      .aMA halted after 359 cycles
+      instructions: 98 retired, 1 flushed
+      results canceled: 144
+      stalls: 0
+      registers: r1=16 r2=16 r3=15 r4=5 r5=390
+      memory: {dot_product_data()}
+      """)
+    expect run_command("run -a dot.asm .aMA") == CommandResult { stdout: summary }
+  })
+}
+
+test "a mul goes through an a as through a plain stage, and an add doesn't" with scenarios {
+  with_tool(() => {
+    text = "set r1, 3\nset r5, 4\nset r6, 5\nmul r2, r1, r5\nadd r3, r1, r6\n"
+    expected = lines("""
+      ↑ instructions, by address:  3* in a unit   3? stalled   3x flushed
+      ↓ results, by register (0 to f):  t the turn   ! a redirect   - all canceled
+
+      cycle 1                   6                   11                  16
+      5 A ↑                 0       1   1       2       3*  3*  3*  3*      4       5
+      4 M ↑             0       1       2   2       3           4   4   4       5
+      3 a ↑         0*      1*      2*      3   3       4*  4*          5   5
+      2 . ↑     0       1       2       3       4   4       5   5   5
+      1 . ↑ 0       1       2       3       4       5   5
+
+      5 A ↓                             15      16                  2
+      4 M ↓                                 15      16                  2
+      3 a ↓         1       5       6           15      16  3   3           2
+      2 . ↓             1       5       6           15      16      3           2
+      1 . ↓                 1       5       6           15      16      3           2
+
+      ..aMA halted after 20 cycles
+      instructions: 6 retired, 0 flushed
+      results canceled: 2
+      stalls: 0
+      registers: r1=3 r2=12 r3=8 r5=4 r6=5
+      memory: all zero
+      """)
+    expect run_command("chart -a - ..aMA", input: text) == CommandResult { stdout: expected }
+  })
+}
+
+const summing = """
+  xs: [10] = 4, 5, 6
+  set r1, 3
+  loop: addi r1, r1, -1
+  load r2, [r1+xs]
+  add r3, r3, r2
+  jne r1, r0, loop
+  """
+
+test "an a above every A is the last unit for all arithmetic but a mul" with scenarios {
+  with_tool(() => {
+    expected = lines("""
+      A.aM halted after 47 cycles
+      instructions: 14 retired, 2 flushed
+      results canceled: 16
+      stalls: 12
+      registers: r2=4 r3=15
+      memory: [10]=4 [11]=5 [12]=6
+      """)
+    expect run_command("run -a - A.aM", input: lines(summing)) == CommandResult { stdout: expected }
+  })
+}
+
+test "an a doesn't stand in for a placement's A, even if the program has no mul" with scenarios {
+  with_tool(() => {
+    command = each("run", "draw", "chart", "rank")
+    rule = "must be a letter for each stage (A, a, M or a dot), with at least one A and one M"
+    expect run_command("{command} -a - a.aM", input: lines(summing))
+      == refusal("PLACEMENT {rule} (see --help)")
+  })
+}
+
+test "the help gives the letter for a unit with no multiplier" with scenarios {
+  with_tool(() => {
+    expect run_command("--help").stdout.contains("a is one with no multiplier")
   })
 }

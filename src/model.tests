@@ -128,7 +128,7 @@ pub fn random_data(edit rng: random.Rng) -> Map<Int, Int> {
 
 pub fn random_placement(edit rng: random.Rng, max_stages: Int = 12) -> Text {
   var letters: List<Str> = ["A", "M"]
-  for _ in 0..rng.below(max_stages - 1) { letters.push(["A", "M", ".", "."][rng.below(4)]) }
+  for _ in 0..rng.below(max_stages - 1) { letters.push(["A", "a", "M", ".", "."][rng.below(5)]) }
   rng.shuffle(edit letters)
   letters.join("")
 }

@@ -1,5 +1,6 @@
 // Where the units are. A placement is written with a letter for each stage, from the bottom of the
-// pipeline to the top: A is an arithmetic unit, M is a memory unit, and a dot is a plain stage.
+// pipeline to the top: A is an arithmetic unit, a is one with no multiplier, M is a memory unit,
+// and a dot is a plain stage.
 
 must only panic explicitly
 
@@ -37,6 +38,7 @@ pub fn Placement.of(units: [Unit?]) -> Placement? {
 
 table letter(unit: Unit?) -> Str {
   some(:arithmetic) => "A"
+  some(:basic)      => "a"
   some(:memory)     => "M"
   none              => "."
 }
@@ -56,7 +58,8 @@ pub fn Placement.count_arrangements(self) -> Int? {
   count_orders(@sites.map(site => site.unit))
 }
 
-// Goes through every different order of a placement's stages, in alphabetical order.
+// Goes through every different order of a placement's stages, in the order of their letters' bytes:
+// the dot, then A, then M, then a.
 pub type Arrangements { letters: List<u8>? }
 
 pub fn Placement.arrangements(self) -> Arrangements {
@@ -93,13 +96,14 @@ pub Placement is Shown {
 }
 
 pub Placement is FromText {
-  misfit = "must be a letter for each stage (A, M or a dot), with at least one A and one M"
+  misfit = "must be a letter for each stage (A, a, M or a dot), with at least one A and one M"
 
   fn read(text: Str) -> Placement? {
     var units = List<Unit?>()
     for byte in text.bytes {
       match byte {
         'A' => units.push(:arithmetic)
+        'a' => units.push(:basic)
         'M' => units.push(:memory)
         '.' => units.push(none)
         else => return none

@@ -1,10 +1,10 @@
 import big { Nat }
 import random
 
-expect Placement.read(each("", "A", "M..", "AA.", "AMx", "am", "A M")) is none
+expect Placement.read(each("", "A", "M..", "AA.", "AMx", "am", "A M", "aM", "Aa", "AMm")) is none
 
 test "a placement prints as it was written" {
-  text = each("AM", "MA", "..A.M.A.")
+  text = each("AM", "MA", "..A.M.A.", "aA.Ma")
   expect Placement.read(text)?.text() == text
 }
 

@@ -4,7 +4,8 @@ must not panic
 
 import ./instruction { Job }
 
-pub type Unit = arithmetic | memory
+// A basic unit is an arithmetic unit with no multiplier.
+pub type Unit = arithmetic | basic | memory
 
 // All that a stage knows about the placement.
 pub data Site {
@@ -13,9 +14,11 @@ pub data Site {
 }
 
 pub table is_able(unit: Unit?, job: Job?) -> Bool {
-  some(:arithmetic) | some(:arithmetic) or some(:multiplication) => true
-  some(:memory)     | some(:memory) => true
-  _                 | _             => false
+  some(:arithmetic) | some(:arithmetic)     => true
+  some(:arithmetic) | some(:multiplication) => true
+  some(:basic)      | some(:arithmetic)     => true
+  some(:memory)     | some(:memory)         => true
+  _                 | _                     => false
 }
 
 pub fn Site.can_do(self, job: Job?) -> Bool { is_able(@unit, job) }

@@ -60,13 +60,14 @@ pub fn Bundle.words(self) -> Text {
   words.join(" ")
 }
 
-table needs(opcode: Int) -> (u8, Int) {
-  0x12         => ('A', 4)
-  0x20 or 0x21 => ('M', 3)
-  else         => ('A', 1)
+// The letters of the units that can execute it, and the cycles that they take.
+table needs(opcode: Int) -> (Str, Int) {
+  0x12         => ("A", 4)
+  0x20 or 0x21 => ("M", 3)
+  else         => ("Aa", 1)
 }
 
-fn Climber.letter(self) -> u8 { needs(@opcode).0 }
+fn Climber.runs_on(self, letter: u8) -> Bool { needs(@opcode).0.has(letter) }
 
 pub fn Climber.cycles(self) -> Int { needs(@opcode).1 }
 
@@ -77,7 +78,7 @@ pub fn Climber.lacks(self) -> List<Text> {
     if not @operands.has(register) { names.push_unique("r{register}") }
   }
 
-  if @letter() == 'M' and not @has_turn { names.push("turn") }
+  if @runs_on('M') and not @has_turn { names.push("turn") }
   names
 }
 
@@ -104,8 +105,8 @@ fn Timed.read(self, address: Int) -> Climber {
   Climber { address, opcode, number, sources, target, is_done: opcode is 0x00 | 0x30 }
 }
 
-fn Timed.is_last_unit(self, at: Int, letter: u8) -> Bool {
-  @places.find_last_where(place => place.letter == letter) == at
+fn Timed.is_last_unit(self, at: Int, climber: Climber) -> Bool {
+  @places.find_last_where(place => climber.runs_on(place.letter)) == at
 }
 
 // Boundary `at` is the one below stage `at`, so the last is the one below the register file.
@@ -123,7 +124,7 @@ fn Timed.rises(self, at: Int) -> Bool {
   if @falls(at) or @places.get(at)?.climber is not none { return false }
   if at == 0 { return @next is not none }
   climber = @places[at - 1].climber else return false
-  climber.is_done or (climber.worked == 0 and not @is_last_unit(at - 1, climber.letter()))
+  climber.is_done or (climber.worked == 0 and not @is_last_unit(at - 1, climber))
 }
 
 pub fn Timed.tick(edit self) {
@@ -181,7 +182,7 @@ fn Timed.retire(edit self, climber: Climber) {
 fn Timed.fetch(edit self) -> Climber {
   climber = @read(@next else panic("nothing rises from a fetcher that has stopped"))
   for register in climber.sources { @requests.push_unique(register) }
-  if climber.letter() == 'M' { @is_turn_requested = true }
+  if climber.runs_on('M') { @is_turn_requested = true }
   @next = climber.guess()
   @fetcher_note = "fetches {climber.address}"
   climber
@@ -217,7 +218,7 @@ fn Place.compare(edit self, edit counts: Counts) {
     }
   }
 
-  if @bundle.has_turn and not climber.is_done and (climber.letter() == 'M' or climber.is_branch()) {
+  if @bundle.has_turn and not climber.is_done and (climber.runs_on('M') or climber.is_branch()) {
     climber.has_turn = true
     @bundle.has_turn = false
     @notes.push("takes the turn")
@@ -225,10 +226,10 @@ fn Place.compare(edit self, edit counts: Counts) {
 }
 
 fn Timed.work(edit self, at: Int) {
-  is_last = @is_last_unit(at, @places[at].letter)
+  is_last = @places[at].climber is some(here) and @is_last_unit(at, here)
   edit place = @places[at]
   edit climber = place.climber else return
-  if climber.is_done or place.letter != climber.letter() { return }
+  if climber.is_done or not climber.runs_on(place.letter) { return }
   if not climber.lacks().is_empty() {
     if is_last {
       @counts.stalls += 1
