@@ -702,3 +702,21 @@ test "the help gives the letter for a unit with no multiplier" with scenarios {
     expect run_command("--help").stdout.contains("a is one with no multiplier")
   })
 }
+
+test "rank tells a from A, and lists a last in a tie" with scenarios {
+  with_tool(() => {
+    expected = lines("""
+      placement  cycles  slower  stalls  flushed  canceled
+      AaM            42    0.0%       7        1        15  ████████████████████████
+      aAM            42    0.0%       7        1        15  ████████████████████████
+      AMa            47   11.9%       3        2        15  ███████████████████████████
+      aMA            47   11.9%       3        2        15  ███████████████████████████
+      MAa            54   28.6%      12        1        16  ██████████████████████████████
+      MaA            54   28.6%      12        1        16  ██████████████████████████████
+      These are all 6 arrangements.
+      """)
+    expect run_command("rank -a - aAM", input: lines(summing)) == CommandResult { stdout: expected }
+    expect run_command("rank -a - AAAAaaaaMMMM....", input: lines(summing))
+      == over_limit("63,063,000", "10,000,000")
+  })
+}

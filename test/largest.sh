@@ -20,6 +20,9 @@ test "$(wc -l < out)" -eq 4
 "$PROGRAM" rank -x longest.hex AAM... > out
 grep -q 'of 60 arrangements' out
 
+"$PROGRAM" rank -x longest.hex AaM.. > out
+grep -q 'of 60 arrangements' out
+
 echo 00000000 >> longest.hex
 code=0
 "$PROGRAM" run -x longest.hex AM 2> err || code=$?
@@ -48,4 +51,5 @@ expect_refusal() {
 }
 
 expect_refusal "AM$(many . 120000)" 14,400,360,002
+expect_refusal "AM$(many a 120000)" 14,400,360,002
 expect_refusal "$(many A 40000)$(many M 40000)$(many . 40000)" 'too many'
