@@ -5,6 +5,7 @@ import ./model { Model }
 import ./timed { Bundle, Counts, Timed }
 
 const examples = embed "../examples/"
+const squares: [u8] = embed "../examples/squares.hex"
 
 fn placed(letters: Str) -> Placement {
   Placement.read(letters) else panic("a test's placement is valid")
@@ -110,5 +111,52 @@ test "a wrong path that loops can't keep its redirect from the fetcher" {
   code = hex.parse("31000006 01100001 {body} 30000001")
   for letters in ["AAAAAAAAAAAM", "MAAAAAAAAAAA", "A.A.A.A.A.AM", "AAA........AM", "M......AAAAA"] {
     expect_same_ending(code, letters)
+  }
+
+  for letters in ["AaaaaaaaaaaM", "MaaaaaaaaaaA"] { expect_same_ending(code, letters) }
+}
+
+// Turns every instruction that has one opcode into another with the same fields.
+fn with_opcode(code: [u8], from: u8, to: u8) -> List<u8> {
+  List.filled_by(code.size, at => if at % 4 == 0 and code[at] == from { to } else { code[at] })
+}
+
+test "nothing works on a mul in an a, and it only stalls in the highest A" (seed: u64) {
+  var rng = random.new(seed)
+  loaded = program.load(with_opcode(model.random_loop(edit rng, 3), from: 0x10, to: 0x12))
+  letters = model.random_placement(edit rng) + "a"
+  var current = Run.new(loaded, placed(letters), 300)
+  while not current.is_over() {
+    for event in current.step() {
+      :in_stage(at, happened) = event else continue
+      if current.machine.pipeline.stages[at].flight?.instruction.opcode is not some(:mul) {
+        continue
+      }
+
+      if happened is :worked | :blocked | :executed(_) { expect letters[at] == 'A' }
+      if happened is :stalled { expect letters.find_last('A') == at }
+    }
+  }
+}
+
+test "a program with no mul runs the same, cycle for cycle, with a as with A" (seed: u64) {
+  var rng = random.new(seed)
+  code = with_opcode(model.random_loop(edit rng, 3), from: 0x12, to: 0x10)
+  loaded = program.load_with_data(code, model.random_data(edit rng))
+  letters = model.random_placement(edit rng, 20)
+  var basic = Run.new(loaded, placed(letters), 300)
+  var full = Run.new(loaded, placed(letters.replace("a", "A")), 300)
+  while not full.is_over() {
+    expect not basic.is_over() and basic.step() == full.step()
+    expect basic.machine.pipeline.stages == full.machine.pipeline.stages
+  }
+
+  expect basic.is_over() and basic.summary().cut(' ').1 == full.summary().cut(' ').1
+}
+
+test "a program with a mul keeps time with the timed model, wherever the a and the A are" {
+  code = hex.parse(squares)
+  for arrangement in placed("AaaM.").arrangements() {
+    expect_same_timing(code, arrangement.text(), 1000)
   }
 }

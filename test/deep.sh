@@ -28,3 +28,12 @@ for placement in "AM$dots" "${dots}MA" "M${dots}A" "M$(echo "$dots" | tr . A)M";
   grep -qx 'registers: r3=210' out
   grep -qx 'memory: all zero' out
 done
+
+# The squares of 20 down to 1, on 1,000 stages that have only one multiplier.
+echo 01100014 12210001 10330002 0211ffff 32100001 > squares.hex
+basic=$(echo "$dots" | tr . a)
+for placement in "AM$basic" "${basic}MA"; do
+  "$PROGRAM" run -x squares.hex "$placement" --max-cycles 1000000 > out
+  grep -q '^instructions: 82 retired,' out
+  grep -qx 'registers: r2=1 r3=2870' out
+done
