@@ -181,8 +181,13 @@ These hold for every program and placement, whatever the data, and however long 
 - **Each operand comes from the latest earlier writer.** It's the value of the nearest instruction
   above that writes the register, or the register file's if there's none, and a retiring instruction
   writes its value there. Only an instruction that a redirect is about to flush is exempt.
-- **No instruction passes its last unit unexecuted.** Only a unit of the right kind executes it, and
-  only once it has its operands.
+- **No instruction passes its last unit unexecuted.** Only a unit that the table above gives it
+  executes it, and only once it has its operands.
+- **No `a` ever works on a `mul`.** It leaves the `mul` as it is, and offers it to the next stage at
+  once, as a plain stage does.
+- **Without a `mul`, an `a` and an `A` follow the same rules.** If a program has none, swapping one
+  for the other changes nothing about what may move in a cycle, or what a unit does in it. That two
+  whole runs then match, in every cycle and in their counts, is only tested.
 - **A unit computes what the table above says,** from the operands that the instruction holds, in the
   table's number of cycles or as soon after as there's room. That's the value that it sends down.
 - **Memory is used in program order.** A load or a store only runs once every earlier load, store and
@@ -220,7 +225,7 @@ These hold for every program and placement, whatever the data, and however long 
 
 The machine's proofs start from a program's instructions and data and a list of units, and stop at
 its state. They take the machine's meaning from src/meaning.stet, and a cycle's from src/clock.stet,
-src/meeting.stet and `has_worked` in src/stage.stet.
+src/meeting.stet and `has_worked` in src/stage.stet. Which unit a letter stands for is only tested.
 
 ## What's only tested
 - **That the next instruction retires soon.** The proof gives no useful limit. The tests allow about

@@ -1,6 +1,6 @@
 // The whole machine: a fetcher below the pipeline, the register file's queue above it, and a clock.
 
-part proofs/machine, proofs/progress
+part proofs/basic, proofs/machine, proofs/progress
 
 import ./clock { Ends, View, has_half_moved, falls, has_moved, rises, view_of, with_request }
 import ./distance {
@@ -16,10 +16,11 @@ import ./meaning { State, instruction_in, state_after, step }
 import ./moves { is_move }
 import ./operands { is_in_order_from }
 import ./pipeline { Pipeline }
-import ./placement { Placement }
+import ./placement { Placement, has_unit_from }
 import ./program { Program }
 import ./route { is_on_route, nothing_out, route_ends }
-import ./stage { Signals, Stage, arbitrate, can_work, has_worked }
+import ./site { Unit }
+import ./stage { Signals, Stage, arbitrate, can_work, has_worked, memory_after }
 import ./stores { is_memory_right }
 import ./supply { Need, carries, is_unmet, is_unmet_at, lacks }
 import ./units

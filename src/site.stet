@@ -21,6 +21,15 @@ pub table is_able(unit: Unit?, job: Job?) -> Bool {
   _                 | _                     => false
 }
 
-pub fn Site.can_do(self, job: Job?) -> Bool { is_able(@unit, job) }
+pub fn Site.can_do(self, job: Job?) -> Bool {
+  claim result == match job {
+    some(:arithmetic) => @unit is some(:arithmetic | :basic)
+    some(:multiplication) => @unit is some(:arithmetic)
+    some(:memory) => @unit is some(:memory)
+    none => false
+  }
+
+  is_able(@unit, job)
+}
 
 pub fn Site.is_last_for(self, job: Job?) -> Bool { job is some(needed) and @last_for[Int(needed)] }

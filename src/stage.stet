@@ -4,7 +4,7 @@ import ./flight { Binding, Flight, Packet }
 import ./instruction { Memory }
 import ./meeting { flight_after, is_settled, packet_after }
 import ./meaning { cycles_of }
-import ./site { Site }
+import ./site { Site, Unit }
 import ./units { is_execution, with_store }
 
 // What a stage has just done, for the pictures and the counts.
@@ -101,6 +101,11 @@ pub fn Stage.work(edit self, site: Site, edit memory: Memory, report: fn(Event))
       and not before.is_executed
       and before.is_ready()
       and site.can_do(before.instruction.job())
+  }
+
+  // A unit with no multiplier never works on a mul.
+  claim if site.unit == Unit.basic and (old @flight)?.instruction.opcode is some(:mul) {
+    self == old self and memory == old memory
   }
 
   claim has_worked(old self, site, old memory, self)
