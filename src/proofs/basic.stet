@@ -37,8 +37,6 @@ proof fn sites_agree(one: Placement, other: Placement, at: Int, job: Job) {
   prove every any_at in 0..one.sites.size {
     one.sites[any_at].can_do(job) == other.sites[any_at].can_do(job)
   }
-
-  prove has_unit_from(one.sites, at + 1, job) == has_unit_from(other.sites, at + 1, job)
 }
 
 // They're at the same point in the same program, which has no mul, on placements that are alike.
