@@ -175,6 +175,11 @@ passes every instruction. Each packet answers the two oldest. Two more things tr
   and each load, store or branch holds it up until that has been executed.
 
 ## What's proved
+The proofs cover the machine, several steps of reading a program, and `rank`'s limit, each by itself.
+That a command passes the right things from one step to the next, and prints what comes out, is only
+tested. So is which unit a letter stands for.
+
+### Running a program
 These hold for every program and placement, whatever the data, and however long the run.
 - **Nothing passes uncompared.** Only one thing crosses between two stages in a cycle, and it's
   compared with what it lands beside.
@@ -197,35 +202,44 @@ These hold for every program and placement, whatever the data, and however long 
   that machine does, and then it has the same registers and memory. Each run starts with just that
   data in memory.
 - **Decisions are local.** What a stage holds after a cycle follows from how it and its two neighbors
-  began the cycle, by the three steps above, and for a load from memory. The fetcher's guesses and the
-  queue of requests follow their rules too. A run starts empty, and no cycle follows its halt.
-  Together, these rules fix a run's time.
+  began the cycle, by the three steps above. A load also reads memory. The fetcher's guesses and the
+  queue of requests follow the rules above too. A run starts with an empty pipeline, and no cycle
+  follows its halt. Together, these rules fix a run's time.
 - **A program that halts does so on every placement,** since the next instruction always retires. The
   pipeline can't deadlock, and a wrong path's results can't keep a redirect from the fetcher. That
   each command keeps the clock going until the halt is only tested.
 - **Running a program can't crash,** unless a count reaches 2^63. Drawing it, and printing or
   ranking its outcome, are only tested.
-- **The loader accepts just the valid programs,** and no bytes can crash it. A program that it accepts
-  has the fields that its bytes give, and never jumps outside itself.
-- **The reader of hex knows which line it's on, and whether it's in a comment,** with any mix of line
-  endings. Each ends a comment, and counts once. The bytes and errors that it gives are only tested.
+
+These proofs take an instruction's meaning from src/meaning.stet, and a cycle's from src/clock.stet,
+src/meeting.stet and `has_worked` in src/stage.stet.
+
+### Reading a program
+- **Bytes are accepted just if they're a valid program,** and none can crash the loader. Each
+  instruction has the fields that its bytes give, and no jump leaves the program.
+- **In hex, every line ending counts once and ends a comment,** with any mix of endings. Which bytes
+  the digits give, and the errors with their line numbers, are only tested.
 - **Assembly is split into the right lines,** with any mix of endings. Each line comes out with its
   number as soon as it ends or its comment begins, and is too long just if more than 1,000,000 bytes
   come before that. A last line with no ending is only tested.
-- **A label gives the same as its number.** Once the lines have been parsed, each label names the
-  address that this page gives it, each use becomes that address, and memory has the words that were
-  given and otherwise zeros. No jump leaves the program. What a line parses to is only tested.
-- **The assembler refuses just the mistakes on this page,** among lines that parse. A wrong address,
-  a repeated label or word, and an instruction or a word too many are refused on their own line. Of
-  the mistakes that wait, the earliest line is reported. No line can crash the parser or the
-  assembler. The messages, and that a command then stops reading, are only tested.
-- **`rank` refuses just the stages that have more arrangements than its limit,** before it tries any.
-  The count is exact up to 2^63 − 1, a larger one is known to be larger, and no placement can crash
-  it. That `rank` otherwise tries exactly that many, and the refusal's words, are only tested.
+- **No line of assembly can crash the parser or the assembler.**
+- **A label gives the same as its number.** Each label names the address that this page gives it, and
+  each use becomes that address. Memory has the words that were given, and otherwise zeros. No jump
+  leaves the program.
+- **The assembler refuses just the mistakes on this page.** It refuses a wrong address, a repeated
+  label or word, a 65,536th instruction, and data beyond address 65535, on the line that has it. Of
+  unknown labels, labels of the wrong kind and jumps outside the program, it reports the earliest.
 
-The machine's proofs start from a program's instructions and data and a list of units, and stop at
-its state. They take the machine's meaning from src/meaning.stet, and a cycle's from src/clock.stet,
-src/meeting.stet and `has_worked` in src/stage.stet. Which unit a letter stands for is only tested.
+The last two start from lines that have been parsed. Turning a line's text into a label, an
+instruction or data, and refusing one that's badly written, are only tested. So is that every line
+reaches the assembler, and that a mistake stops the command with the right message.
+
+### Ranking
+- **`rank` refuses just the stages that have more arrangements than its limit,** before it tries any.
+  Counting them can't crash. The count is exact up to 2^63 − 1, and anything more is refused.
+
+That `rank` then tries each arrangement once, that it and `compare` put the fastest first, and the
+refusal's words, are only tested.
 
 ## What's only tested
 - **That the next instruction retires soon.** The proof gives no useful limit. The tests allow about
@@ -241,4 +255,4 @@ src/meeting.stet and `has_worked` in src/stage.stet. Which unit a letter stands 
 - **That a listing reads back, and that assembly gives the same output as bytes.** The tests read
   back each opcode with every choice of registers, and with every number. They also try random
   programs and data, written with random labels, numbers and spacing, and the largest program.
-- The reading of files, hex and placements, the ranking, and the exit codes.
+- The reading of files, the command line and placements, and the exit codes.
