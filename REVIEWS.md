@@ -1,5 +1,43 @@
 # Reviews
 
+## 2027-01-09, at 3dab885
+This looked where the review below didn't, and found no new bug. The code is the same, so that
+review's bug and its points for the owner still stand. Listing all of `AAaaaMMM......` took 17 s.
+
+### For the owner to decide
+None of these breaks a rule, so they aren't counted as bugs.
+- **Leaving out a multiplier can save time.** examples/dot.asm takes 493 cycles on `MAA.A`, and 475
+  on `MAa.A`. README.md only says that it can cost time, so the seminar may take this for a mistake.
+- **`rank` refuses the number that it prints.** It says that `AAAAAAAMMMMMMM......` has 133,024,320
+  arrangements, but `--max-arrangements 133,024,320` "has to be an integer".
+- **`compare` doesn't say which placement is bad,** as in `AM aM MA`, however many it was given.
+- **A byte-order mark in hex is a mistake that can't be seen.** Even if line 1 is a comment, the
+  message is "line 1: expected pairs of hex digits". In assembly, the message shows the mark.
+
+### What was tried
+- **The pictures, as a reader sees them.** A script followed each instruction through 500,000 printed
+  frames of 8,000 random programs, with addresses up to 65,535 and up to 102 stages. Every operand
+  and falling value was the latest earlier writer's, no instruction shared a stage with a result that
+  it hadn't dealt with, and none passed its last unit. The counts, `--from`, and each cell and ruler
+  of `chart` agreed with the frames.
+- **Operands on a wrong path,** which the proof exempts once a redirect is coming. In 10,000 more
+  runs, 8,452 were taken below a redirect, and each was right for its path. Some runs had several
+  redirects on the way at once.
+- **The ticket's "same answers as before".** A build of acaf211 gave the same output and exit code
+  for `draw`, `chart`, `compare` and `rank`, on 3,000 random programs and placements with no `a`.
+- **Mistyped assembly.** On 150,000 texts with up to three slips, a separate reader, written with the
+  code in view, gave the same listing or refused the same line. 22,013 of them were valid.
+- **Rankings of 3,780 to 18,900 arrangements,** against `compare` on all of them, with `--top` around
+  4,096 and around the total, and `--max-cycles` at one of the finishing times. All 480 agreed.
+- **Signals and slow streams:** SIGINT, SIGTERM and SIGHUP while it reads, runs or prints,
+  stopping and resuming, a terminal, a socket, pipes that don't block, and a writer or a reader that
+  pauses for over five minutes. It stopped at once when told to, and otherwise lost nothing.
+- **The command line and the wrong format:** options repeated, misplaced and misspelled, odd numbers,
+  each example with the wrong format's option, dumps from `od`, and a program given twice.
+- **Other large inputs:** 52,670 placements in one `compare`, a drawing from cycle 99,999,990, a
+  million frames, pictures of 1,002 stages, `rank` with all of memory as data, and 50,000,000 blank
+  lines. None took more than 7 s.
+
 ## 2027-01-09, at 5cf714c
 One bug was found, which costs time. No wrong answer and no panic was found.
 
