@@ -28,12 +28,18 @@ pub fn compare(program: Program, placements: [Placement], max_cycles: Int?) -> L
 // `timings` has the fastest arrangements, and then the slowest one.
 pub data Ranking { tried: Int, timings: List<Timing> }
 
-const batch_size = 4096
+const usual_batch_size = 4096
 
 // Times every arrangement of the stages. There can be millions, so only `top` and the slowest are
 // kept.
-pub fn rank(program: Program, stages: Placement, top: Int, max_cycles: Int?) -> Ranking {
-  require top >= 1
+pub fn rank(
+  program: Program,
+  stages: Placement,
+  top: Int,
+  max_cycles: Int?,
+  batch_size: Int = usual_batch_size,
+) -> Ranking {
+  require top >= 1, batch_size >= 1
 
   var remaining = stages.arrangements(), ranking = Ranking { tried: 0, timings: [] }
   loop {

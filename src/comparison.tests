@@ -7,10 +7,30 @@ test "ranking in batches keeps what sorting everything would" {
   loaded = program.load(hex.parse("01100005 10110001 21100008 20200008 12220001"))
   stages = Placement.read("AAAAMMM....") else panic("it's valid")
   everything = compare(loaded, stages.arrangements().list(), none)
-  expect everything.size > 2 * batch_size
+  expect everything.size > 2 * usual_batch_size
 
   expected = everything[..3] + everything.last_items(1)
   expect rank(loaded, stages, 3, none) == Ranking { tried: 11_550, timings: expected }
+}
+
+test "any --top keeps the first rows of the whole ranking, and its last" (seed: u64) {
+  var rng = random.new(seed)
+  loaded = program.load(model.random_loop(edit rng, 1))
+  stages = Placement.read(model.random_placement(edit rng, 6)) else panic("it's valid")
+  arrangements = stages.arrangements().list()
+  one_time = time(loaded, arrangements[rng.below(arrangements.size)], none).cycles
+  limit = [none, some(one_time)][rng.below(2)]
+
+  // Ties go by their letters' bytes.
+  everything = arrangements
+    .map(placement => time(loaded, placement, limit))
+    .sorted_by(timing => (timing.cycles, not timing.is_halted, timing.placement.text()))
+  count = everything.size
+  for top in [1, 1 + rng.below(count), max(count - 2, 1), count - 1, count, Int.max_value()] {
+    expected = everything[..min(top, count - 1)] + everything.last_items(1)
+    expect rank(loaded, stages, top, limit, batch_size: 1 + rng.below(8))
+      == Ranking { tried: count, timings: expected }
+  }
 }
 
 test "whatever the limit, the caption says just what runs with no limit bear out" (seed: u64) {

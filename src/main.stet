@@ -151,7 +151,7 @@ fn draw_chart(loaded: Program, edit current: Run, window: Window) {
 
 fn perform(options: Options) {
   // No ranking starts that has more arrangements than the command line allows.
-  claim before comparison.rank(_, ranked, _, _) {
+  claim before comparison.rank(_, ranked, _, _, _) {
     options.command is :rank(_, _, search) and ranked.orders() <= search.max_arrangements
   }
 
