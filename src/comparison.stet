@@ -45,14 +45,26 @@ pub fn rank(
   loop {
     var batch = List<Placement>()
     while batch.size < batch_size and remaining.next() is some(placement) { batch.push(placement) }
-    if batch.is_empty() { return ranking }
+    if batch.is_empty() { break }
 
     ranking.tried += batch.size
-    edit kept = ranking.timings
-    kept.append(compare(program, batch, max_cycles))
-    kept.sort_by(timing => timing.slowness())
-    if kept.size - 1 > top { kept.remove_range(top, kept.size - 1) }
+    ranking.timings.append(compare(program, batch, max_cycles))
+
+    // Trimming goes through all that's kept, so it waits for a surplus that's in proportion to
+    // that.
+    if ranking.timings.size - top > top / 8 { ranking.trim(top) }
   }
+
+  ranking.trim(top)
+  ranking
+}
+
+// Puts the timings in order, and drops all but the `top` fastest and the slowest.
+fn Ranking.trim(edit self, top: Int) {
+  require top >= 1
+
+  @timings.sort_by(timing => timing.slowness())
+  if @timings.size - 1 > top { @timings.remove_range(top, @timings.size - 1) }
 }
 
 // Runs that were cut short have no order among themselves, so none is called fastest or slowest.
