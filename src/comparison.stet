@@ -1,7 +1,6 @@
 // Times one program on several placements.
 
 import parallel
-import unicode
 import ./placement { Placement }
 import ./program { Program }
 import ./run { Run, Tally }
@@ -50,8 +49,7 @@ pub fn rank(
     ranking.tried += batch.size
     ranking.timings.append(compare(program, batch, max_cycles))
 
-    // Trimming goes through all that's kept, so it waits for a surplus that's in proportion to
-    // that.
+    // Trimming goes through all that's kept, so the more that is, the less often it's done.
     if ranking.timings.size - top > top / 8 { ranking.trim(top) }
   }
 
@@ -87,28 +85,47 @@ pub fn Ranking.caption(self) -> Text {
   "These are the fastest {listed - max(cut_short, 1)} of {everything}, and {rest}.\n"
 }
 
+const headings: List<Text> = ["placement", "cycles", "slower", "stalls", "flushed", "canceled"]
 const longest_bar = 30
 
-// `timings` has the fastest first.
+// `timings` has the fastest first. There can be millions, and their cells take much more memory
+// than the table does, so the cells are made once to measure the columns and again to fill them.
 pub fn format(timings: [Timing]) -> Text {
   require not timings.is_empty()
 
   fastest = timings[0].cycles
   slowest = timings[timings.size - 1].cycles
-  var rows: List<List<Text>> = [["placement", "cycles", "slower", "stalls", "flushed", "canceled"]]
+  var widths: List<Size> = headings.map(heading => heading.size)
   for timing in timings {
-    at_least = if timing.is_halted { "" } else { ">" }
-    percent = 100.0 * F64(timing.cycles - fastest) / F64(fastest)
-    rows.push([
-      "{timing.placement}",
-      "{at_least}{timing.cycles}",
-      if timing.is_halted { "{percent.to_fixed(1)}%" } else { "?" },
-      "{timing.tally.stalls}",
-      "{timing.tally.flushed}",
-      "{timing.tally.canceled}",
-      "█".repeat((longest_bar * timing.cycles).ceil_div(slowest)),
-    ])
+    for column, cell in timing.cells(fastest) { widths[column] = max(widths[column], cell.size) }
   }
 
-  unicode.format_table(rows, [:left, :right, :right, :right, :right, :right])
+  var text = "{align(headings, widths)}\n"
+  for timing in timings {
+    bar = "█".repeat((longest_bar * timing.cycles).ceil_div(slowest))
+    text.add("{align(timing.cells(fastest), widths)}  {bar}\n")
+  }
+
+  text
+}
+
+// Returns a cell for each heading. They're all ASCII, so a cell is as wide as its size.
+fn Timing.cells(self, fastest: Int) -> List<Text> {
+  at_least = if @is_halted { "" } else { ">" }
+  percent = 100.0 * F64(@cycles - fastest) / F64(fastest)
+  [
+    "{@placement}",
+    "{at_least}{@cycles}",
+    if @is_halted { "{percent.to_fixed(1)}%" } else { "?" },
+    "{@tally.stalls}",
+    "{@tally.flushed}",
+    "{@tally.canceled}",
+  ]
+}
+
+// The placement goes on the left of its column, and each number on the right.
+fn align(cells: [Text], widths: [Size]) -> Text {
+  var row = cells[0].pad_end(widths[0])
+  for column in 1..cells.size { row.add("  {cells[column].pad_start(widths[column])}") }
+  row
 }

@@ -1,4 +1,5 @@
 import random
+import unicode
 import ./hex
 import ./model
 
@@ -53,4 +54,26 @@ test "whatever the limit, the caption says just what runs with no limit bear out
   expect fastest == min(top, truth.count(timing => timing.cycles <= limit))
   if caption.contains("the slowest") { expect ranking.timings.last() == truth.last() }
   expect caption.contains("the slowest") == truth.all(timing => timing.cycles <= limit)
+}
+
+test "a table is lined up as the library would do it, whichever row is widest" (seed: u64) {
+  var rng = random.new(seed), timings = List<Timing>()
+  for _ in 0..=rng.below(5) {
+    numbers = List.filled_by(4, _ => rng.below(10.pow(rng.below(11))))
+    timings.push(Timing {
+      placement: Placement.read(model.random_placement(edit rng)) else panic("it's valid"),
+      cycles: 1 + numbers[0],
+      is_halted: rng.below(4) > 0,
+      tally: Tally { stalls: numbers[1], flushed: numbers[2], canceled: numbers[3] },
+    })
+  }
+
+  timings.sort_by(timing => timing.cycles)
+  slowest = timings[timings.size - 1].cycles
+  rows = timings.map(timing => {
+    timing.cells(timings[0].cycles) + ["█".repeat((30 * timing.cycles).ceil_div(slowest))]
+  })
+
+  expect format(timings)
+    == unicode.format_table([headings] + rows, [:left, :right, :right, :right, :right, :right])
 }
