@@ -720,3 +720,37 @@ test "rank tells a from A, and lists a last in a tie" with scenarios {
       == over_limit("63,063,000", "10,000,000")
   })
 }
+
+const doubling = "# Doubles 5, and stores it.\r\n01 10 0005\r\n10 11 0001\r\n21 10 0008\r\n"
+
+test "hex may begin with a byte-order mark" with scenarios {
+  with_tool(() => {
+    expected = lines("""
+      .A.M halted after 13 cycles
+      instructions: 4 retired, 0 flushed
+      results canceled: 4
+      stalls: 0
+      registers: r1=10
+      memory: [8]=10
+      """)
+    expect run_command("run -x - .A.M", input: "\u{feff}{doubling}")
+      == CommandResult { stdout: expected }
+    expect run_command("list -x -", input: "\u{feff}01 10 0005\n\u{feff}10 11 0001\n")
+      == refusal("line 2: expected pairs of hex digits")
+  })
+}
+
+test "assembly may begin with a byte-order mark" with scenarios {
+  with_tool(() => {
+    write_file("sum.asm", "\u{feff}{summing}\n")
+    expected = lines("""
+      .AMA halted after 39 cycles
+      instructions: 14 retired, 1 flushed
+      results canceled: 16
+      stalls: 0
+      registers: r2=4 r3=15
+      memory: [10]=4 [11]=5 [12]=6
+      """)
+    expect run_command("run -a sum.asm .AMA") == CommandResult { stdout: expected }
+  })
+}
