@@ -304,9 +304,9 @@ test "a program in hex may mix its line endings" with scenarios {
 const line_endings: List<Str> = ["\n", "\r", "\r\n"]
 
 // The tool gets each byte by itself, so the halves of a pair arrive at different times.
-fn list_slowly(text: Str) -> CommandResult {
-  process = start_command("list -x -")
-  for byte in text.bytes {
+fn list_slowly(flag: Str, text: [u8]) -> CommandResult {
+  process = start_command("list {flag} -")
+  for byte in text {
     process.type_bytes([byte])
     _ = process.wait_for_exit(1s)
   }
@@ -335,7 +335,7 @@ test "hex gives the same listing or error, however its lines end and its bytes a
     expected = run_command("list -x -", input: plain + unended)
     for text in [plain.replace("\n", "\r"), plain.replace("\n", "\r\n"), mixed] {
       expect run_command("list -x -", input: text + unended) == expected
-      expect list_slowly(text + unended) == expected
+      expect list_slowly("-x", text + unended) == expected
     }
   })
 }
@@ -752,5 +752,90 @@ test "assembly may begin with a byte-order mark" with scenarios {
       memory: [10]=4 [11]=5 [12]=6
       """)
     expect run_command("run -a sum.asm .AMA") == CommandResult { stdout: expected }
+  })
+}
+
+const mark: List<u8> = [0xef, 0xbb, 0xbf]
+
+// Returns -x or -a, and some lines that are valid with it.
+fn text_format(is_hex: Bool) -> (Text, List<Text>) {
+  either: List<Text> = ["", " ", "# note", "#\u{feff}"]
+  if is_hex {
+    ("-x", either + ["01100005", "10 11 0001 # 00"])
+  } else {
+    ("-a", either + ["set r1, 5", "add r1, r1, r1 # doubles"])
+  }
+}
+
+test "a byte-order mark at the start changes nothing, however the text arrives" (seed: u64)
+    with scenarios {
+  var rng = random.new(seed), text = ""
+  (flag, valid) = text_format(each(true, false))
+  contents = valid + valid + ["z", "0", "jump 9", " \u{feff}"]
+  for count in 0..rng.below(5) {
+    if count > 0 { text.add(line_endings[rng.below(3)]) }
+    text.add(contents[rng.below(contents.size)])
+  }
+
+  command = "{every_command[rng.below(every_command.size)]} {flag}"
+  marked = concat([mark, text])
+  with_tool(() => {
+    write_file("p", text)
+    expected = run_command(command)
+    expect list_slowly(flag, marked) == run_command("list p {flag}")
+    expect run_command(command.replace(" p", " -"), input: marked) == expected
+    write_file("p", marked)
+    expect run_command(command) == expected
+  })
+}
+
+test "any other mark outside a comment, or part of one, is a mistake on its line" (seed: u64)
+    with scenarios {
+  var rng = random.new(seed)
+  (flag, valid) = text_format(each(true, false))
+  earlier = List.filled_by(rng.below(3), _ => "{valid[rng.below(valid.size)]}\n")
+  before = concat([mark[..3 * rng.below(2)], earlier.join(""), " ".repeat(rng.below(2))])
+  strays: List<List<u8>> = [[0xef], [0xef, 0xbb], [0xbb, 0xbf], [0xef, 0xbf], mark + mark, mark]
+  stray = strays[rng.below(if before.is_empty() { 5 } else { 6 })]
+  text = concat([before, stray, valid[rng.below(valid.size)]])
+  with_tool(() => {
+    ran = run_command("list {flag} -", input: text)
+    expect ran.exit_code == 2 and ran.stdout == ""
+    expect ran.stderr.starts_with("counterflow: line {earlier.size + 1}: ")
+    expect list_slowly(flag, text) == ran
+  })
+}
+
+test "a byte-order mark doesn't count toward the length of line 1" with scenarios {
+  with_tool(() => {
+    write_file("p", "\u{feff}{"halt".pad_end(1_000_000)}")
+    expect run_command("list -a p") == CommandResult { stdout: "0  halt\n" }
+    write_file("p", "\u{feff}{"halt".pad_end(1_000_001)}")
+    expect run_command("list -a p")
+      == refusal("line 1: more than 1,000,000 bytes come before any comment")
+  })
+}
+
+test "a mistake that's shorter than a mark is refused without waiting for more" with scenarios {
+  with_tool(() => {
+    cases: List<(Str, List<u8>)> = [
+      ("-x", ['z']),
+      ("-x", [0xef, '0']),
+      ("-a", ['z', '#']),
+      ("-a", [0xef, '\n']),
+    ]
+    (flag, text) = each(cases)
+    process = start_command("list {flag} -")
+    process.type_bytes(text)
+    expect process.wait_for_exit(1m) == 2 and process.stderr().contains("line 1: ")
+  })
+}
+
+test "in raw bytes, a byte-order mark is data" with scenarios {
+  with_tool(() => {
+    expect run_command("list -", input: mark + [0])
+      == refusal("instruction 0 has an unknown opcode")
+    expect run_command("list -", input: mark + [0, 0, 0, 0])
+      == refusal("an instruction is 4 bytes, but the program has 7 bytes")
   })
 }
