@@ -22,6 +22,10 @@ None.
 11. No `a` ever executes a `mul`.
 12. A program that has no `mul` runs the same, cycle for cycle, with `a` in a stage as with `A`
     there.
+13. Whatever `--top` is, a ranking lists the first rows of the whole ranking and its last, in the
+    same order. Its time grows about in step with the number of rows.
+14. Hex or assembly that begins with one byte-order mark gives the same answer, or the same mistake
+    on the same line, as without it.
 
 ## Other rules
 - There's a clock, but what a stage does in a cycle depends only on itself and its two neighbors. No

@@ -14,7 +14,9 @@ A program is a file of bytes, or `-` for standard input. With `-x`, the bytes ar
 and with `-a` or `--assembly`, the program is written in [assembly](#assembly). examples/ has some
 of each, and a command can't take both options. In either, `#` starts a comment that runs to the end
 of its line. A line ends at a line feed, at a carriage return, or at a carriage return followed by a
-line feed, and a file may mix all three.
+line feed, and a file may mix all three. One byte-order mark at the very start is ignored, and
+doesn't count toward the length of line 1. Outside a comment, any other mark or part of a mark is a
+mistake.
 
 | Command | What it prints |
 |-|-|
@@ -255,4 +257,5 @@ refusal's words, are only tested.
 - **That a listing reads back, and that assembly gives the same output as bytes.** The tests read
   back each opcode with every choice of registers, and with every number. They also try random
   programs and data, written with random labels, numbers and spacing, and the largest program.
-- The reading of files, the command line and placements, and the exit codes.
+- The reading of files, the command line and placements, and the exit codes. That includes skipping
+  a byte-order mark, which happens before the proved steps see the text.

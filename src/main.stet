@@ -60,10 +60,26 @@ table Failure | exit_code: u8 {
 
 type Stopped { failure: Failure, message: Text }
 
+const byte_order_mark = "\u{feff}"
+
+// Some editors begin a text with a byte-order mark, which this skips. It only waits for another
+// byte while the ones so far could begin a mark, so that a mistake is still refused at once.
+fn open_program(file: cli.FileOrDash, is_text: Bool) -> io.Reader {
+  var input = io.reader_or_stdin(file.path())
+  if not is_text { return input }
+
+  for at, byte in byte_order_mark.bytes {
+    if input.fill(at + 1) <= at or input.buffered()[at] != byte { return input }
+  }
+
+  input.skip(byte_order_mark.size)
+  input
+}
+
 // The input may never end, so this stops as soon as it has more bytes than any program.
 fn read_bytes(file: cli.FileOrDash, is_hex: Bool) -> List<u8> {
   var decoder = hex.Decoder.new(), bytes = List<u8>()
-  for chunk in io.reader_or_stdin(file.path()) {
+  for chunk in open_program(file, is_text: is_hex) {
     for next in chunk {
       bytes.push(if is_hex { decoder.read(next) else continue } else { next })
       if bytes.size > program.max_bytes { return bytes }
@@ -77,7 +93,7 @@ fn read_bytes(file: cli.FileOrDash, is_hex: Bool) -> List<u8> {
 // This stops at the first mistake, for the same reason.
 fn read_assembly(file: cli.FileOrDash) -> Program {
   var splitter = Splitter.new(), assembled = Assembler.new()
-  for chunk in io.reader_or_stdin(file.path()) {
+  for chunk in open_program(file, is_text: true) {
     for next in chunk {
       if splitter.read(next) is some(line) { assembled.read(line) }
     }
