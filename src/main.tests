@@ -839,3 +839,15 @@ test "in raw bytes, a byte-order mark is data" with scenarios {
       == refusal("an instruction is 4 bytes, but the program has 7 bytes")
   })
 }
+
+fn bad_placement(operand: Str, found: Str) -> CommandResult {
+  rule = "must be a letter for each stage (A, a, M or a dot), with at least one A and one M"
+  refusal("{operand} {rule}, but found {found} (see --help)")
+}
+
+test "compare says which placement is the first bad one" with scenarios {
+  with_tool(() => {
+    expect run_command("compare -x - AM aM MA {each("", "AxM")}", input: doubling)
+      == bad_placement("PLACEMENTS", `"aM"`)
+  })
+}
