@@ -8,7 +8,8 @@ Build it with `stet build`, which writes tmp/main.
 ## Using it
 A *placement* has a letter for each stage, from the bottom up. `A` is an arithmetic unit, `a` is one
 with no multiplier, `M` is a memory unit and a dot is a plain stage. It needs at least one `A` and
-one `M`, whatever the program.
+one `M`, whatever the program. A command that's given a bad one runs nothing, quotes the first, and
+exits with 2.
 
 A program is a file of bytes, or `-` for standard input. With `-x`, the bytes are written in hex,
 and with `-a` or `--assembly`, the program is written in [assembly](#assembly). examples/ has some

@@ -12,6 +12,7 @@ import ./placement { Placement }
 import ./program { Program }
 import ./run { Run }
 import ./source { Splitter }
+import ./syntax
 
 // Emulates a counterflow pipeline, in which instructions climb while results descend.
 // A placement has a letter for each stage, from the bottom up, as in A..M.A: A is an arithmetic
@@ -212,9 +213,19 @@ fn perform(options: Options) {
   }
 }
 
+// The library's messages leave out the argument that was refused, in case it's a secret.
+fn explain(take e: cli.Error) -> cli.Error {
+  at = e.position else return e
+  if e.reason is not :invalid or not Str(e.name).starts_with("PLACEMENT") { return e }
+
+  typed = system.raw_name_bytes(Env.args()[at]).utf8_lossy()
+  message = "{e.name} {Placement.misfit}, but found {syntax.quote(typed)}"
+  cli.invalid("counterflow", system.unquoted_line(message))
+}
+
 fn obey_command_line() -> u8 {
   options = cli.read<Options>("counterflow", prints_help: false) catch e {
-    if e.reason is not :help { return cli.report(e) }
+    if e.reason is not :help { return cli.report(explain(e)) }
 
     // The library would print this too, but with the wrong exit code if it was lost.
     print(e.help.map(line => "{line}\n").join(""))

@@ -898,7 +898,7 @@ test "a bad placement is shown on one line, even if it's empty or looks like an 
   with_tool(() => {
     expect run_command("compare p AM ''") == bad_placement("PLACEMENTS", `""`)
     expect run_command("compare p 'A M' aM") == bad_placement("PLACEMENTS", `"A M"`)
-    expect run_command("run p 'A\r\nM'") == bad_placement("PLACEMENT", `"A\r\nM"`)
+    expect run_command("run p 'A\r\nM'") == bad_placement("PLACEMENT", `"A\x0d\x0aM"`)
     expect run_command("compare p AM -- MA -AM") == bad_placement("PLACEMENTS", `"-AM"`)
   })
 }

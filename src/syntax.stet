@@ -20,11 +20,15 @@ pub data Unexpected { wanted: Text, found: Text }
 
 pub Unexpected is Shown {
   fn text(self) -> Text {
-    // Editors slip in byte-order marks and no-break spaces, which a terminal wouldn't show.
-    visible = @found.replace("\u{feff}", `\u{feff}`).replace("\u{a0}", `\u{a0}`)
-    found = if visible.is_empty() { "nothing" } else { "\"{visible}\"" }
+    found = if @found.is_empty() { "nothing" } else { quote(@found) }
     "expected {@wanted}, but found {found}"
   }
+}
+
+// Editors slip in byte-order marks and no-break spaces, which a terminal wouldn't show.
+pub fn quote(text: Str) -> Text {
+  visible = text.replace("\u{feff}", `\u{feff}`).replace("\u{a0}", `\u{a0}`)
+  "\"{visible}\""
 }
 
 pub fn parse(code: Str) -> Parsed {
