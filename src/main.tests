@@ -912,3 +912,35 @@ test "a mistyped option isn't taken for a bad placement" with scenarios {
       == refusal("--max-cycles must be at least 1 (see --help)")
   })
 }
+
+test "--max-arrangements takes a count as rank prints it" with scenarios {
+  with_tool(() => {
+    expected = lines("""
+      placement  cycles  slower  stalls  flushed  canceled
+      .A...AaMM      43    0.0%       6        1        34  ███████████████
+      .A...aAMM      43    0.0%       6        1        34  ███████████████
+      .A..A.aMM      43    0.0%       6        1        34  ███████████████
+      MMaA....A      88  104.7%      40        3        25  ██████████████████████████████
+      These are the fastest 3 of 3,780 arrangements, and the slowest.
+      """)
+    command = "rank -a - AAaMM.... --top 3 --max-arrangements"
+    expect run_command("{command} 3,779", input: lines(summing)) == over_limit("3,780", "3,779")
+    expect run_command("{command} 3,780", input: lines(summing))
+      == CommandResult { stdout: expected }
+  })
+}
+
+test "--max-cycles takes a count as run prints it" with scenarios {
+  with_tool(() => {
+    expected = lines("""
+      AM was still running after 1,000 cycles
+      instructions: 499 retired, 0 flushed
+      results canceled: 0
+      stalls: 0
+      registers: all zero
+      memory: all zero
+      """)
+    ran = run_command("run -a - AM --max-cycles 1,000", input: "jump 0\n")
+    expect ran.stdout == expected and ran.exit_code == 1
+  })
+}
