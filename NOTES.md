@@ -26,6 +26,8 @@ None.
     same order. Its time grows about in step with the number of rows.
 14. Hex or assembly that begins with one byte-order mark gives the same answer, or the same mistake
     on the same line, as without it.
+15. Any count of cycles or arrangements that the program prints can be given back to an option, and
+    means that number.
 
 ## Other rules
 - There's a clock, but what a stage does in a cycle depends only on itself and its two neighbors. No
@@ -66,7 +68,10 @@ None.
 - `rank` refuses stages that have more arrangements than `--max-arrangements` before it reads the
   program, so it doesn't wait for input, and a mistake in the program goes unreported.
 - `--max-arrangements` goes up to 9,223,372,036,854,775,807. A refusal gives any number up to that,
-  and says "too many" in place of a larger one.
+  and says "too many" in place of a larger one. It limits the count, and not the wait.
+- A number with a sign may not have commas, since the program never prints one.
+- A bad placement is quoted as a mistake in assembly is, with escapes for control characters, and an
+  empty one is `""`. If an option is mistyped or has a bad value too, only that is reported.
 - Placements that tie stay in the order given. For `rank`, which treats `a` and `A` as different
   stages, that's letter by letter: the dot, then `A`, then `M`, then `a`.
 - Runs that reach `--max-cycles` come last, with `>` before their time. They all tie, so `rank` calls

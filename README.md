@@ -34,6 +34,10 @@ program that never halts runs until you stop it.
 `rank` tries every arrangement, or none. If the stages have more than `--max-arrangements N`, which
 is 10,000,000 by default, it says at once how many they have, and exits with 2. It treats `a` and
 `A` as different stages, and orders ties letter by letter: the dot, then `A`, then `M`, then `a`.
+It lists the `--top N` fastest, which is 10 by default, and then the slowest.
+
+Each of those four numbers may have commas as the program prints them, as in `133,024,320`: one to
+three digits that don't begin with 0, and then groups of three. Any other comma exits with 2.
 
 Here the add has just replaced an obsolete r1 with its own value, while the store takes that value
 two stages further down:
@@ -178,9 +182,9 @@ passes every instruction. Each packet answers the two oldest. Two more things tr
   and each load, store or branch holds it up until that has been executed.
 
 ## What's proved
-The proofs cover the machine, several steps of reading a program, and `rank`'s limit, each by itself.
-That a command passes the right things from one step to the next, and prints what comes out, is only
-tested. So is which unit a letter stands for.
+The proofs cover the machine, several steps of reading a program, `rank`'s limit and reading an
+option's number, each by itself. That a command passes the right things from one step to the next,
+and prints what comes out, is only tested. So is which unit a letter stands for.
 
 ### Running a program
 These hold for every program and placement, whatever the data, and however long the run.
@@ -243,6 +247,12 @@ reaches the assembler, and that a mistake stops the command with the right messa
 
 That `rank` then tries each arrangement once, that it and `compare` put the fastest first, and the
 refusal's words, are only tested.
+
+### An option's number
+- **Any count from 1 to 2^63 − 1 reads back as that number,** whether it's printed with commas or
+  without. No other comma is accepted, and no text can crash the reader.
+
+That each of the four options is read that way, and the words of a refusal, are only tested.
 
 ## What's only tested
 - **That the next instruction retires soon.** The proof gives no useful limit. The tests allow about

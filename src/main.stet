@@ -6,6 +6,7 @@ import system
 import ./assembler { Assembler }
 import ./chart { Chart }
 import ./comparison
+import ./count { Count }
 import ./frames
 import ./hex
 import ./placement { Placement }
@@ -24,7 +25,7 @@ data Options {
   command: Command,
 } where not (hex and assembly), "--hex and --assembly can't be used together"
 
-type Positive = Int where it >= 1
+type Positive = Count where it >= 1
 
 type Command =
   | list(program: cli.FileOrDash)                       // print a program's instructions
@@ -49,8 +50,14 @@ data Search {
 }
 
 Options is cli.Cli {
-  hex as "-x --hex", assembly as "-a --assembly", command as "COMMAND"
+  hex as "-x --hex",
+  assembly as "-a --assembly",
+  max_cycles as "--max-cycles N",
+  command as "COMMAND"
 }
+
+Window is cli.Cli { from as "--from N" }
+Search is cli.Cli { top as "--top N", max_arrangements as "--max-arrangements N" }
 
 table Failure | exit_code: u8 {
   unfinished  | 1
@@ -125,7 +132,7 @@ fn check_halted(is_halted: Bool) {
   }
 }
 
-fn check_arrangements(stages: Placement, limit: Positive) {
+fn check_arrangements(stages: Placement, limit: Int) {
   claim fails == (stages.orders() > limit)
 
   count = stages.count_arrangements()
@@ -150,7 +157,7 @@ fn draw_frames(loaded: Program, edit current: Run, window: Window) {
   layout = frames.Layout.new(loaded)
   while not current.is_over() {
     events = current.step()
-    if current.machine.cycle >= window.from { print(layout.frame(current.machine, events)) }
+    if current.machine.cycle >= Int(window.from) { print(layout.frame(current.machine, events)) }
   }
 }
 
@@ -159,7 +166,7 @@ fn draw_chart(loaded: Program, edit current: Run, window: Window) {
   print("{chart.legend}\n\n")
   while not current.is_over() {
     events = current.step()
-    if current.machine.cycle >= window.from { picture.add(current.machine, events) }
+    if current.machine.cycle >= Int(window.from) { picture.add(current.machine, events) }
     if picture.is_full() { print(picture.take_band()) }
   }
 
@@ -169,58 +176,66 @@ fn draw_chart(loaded: Program, edit current: Run, window: Window) {
 fn perform(options: Options) {
   // No ranking starts that has more arrangements than the command line allows.
   claim before comparison.rank(_, ranked, _, _, _) {
-    options.command is :rank(_, _, search) and ranked.orders() <= search.max_arrangements
+    options.command is :rank(_, _, search) and ranked.orders() <= Int(search.max_arrangements)
   }
 
   // And none is refused for any other limit or stages.
   claim before check_arrangements(checked, limit) {
     options.command is :rank(_, given, search)
       and checked == given
-      and limit == search.max_arrangements
+      and limit == Int(search.max_arrangements)
   }
 
+  max_cycles = options.max_cycles.map(limit => Int(limit))
   match options.command {
     :list(file) => print(read_program(file, options).listing())
     :run(file, placement) => {
       loaded = read_program(file, options)
-      var current = Run.new(loaded, placement, options.max_cycles)
+      var current = Run.new(loaded, placement, max_cycles)
       conclude(edit current)
     }
     :draw(file, placement, window) => {
       loaded = read_program(file, options)
-      var current = Run.new(loaded, placement, options.max_cycles)
+      var current = Run.new(loaded, placement, max_cycles)
       draw_frames(loaded, edit current, window)
       conclude(edit current)
     }
     :chart(file, placement, window) => {
       loaded = read_program(file, options)
-      var current = Run.new(loaded, placement, options.max_cycles)
+      var current = Run.new(loaded, placement, max_cycles)
       draw_chart(loaded, edit current, window)
       conclude(edit current)
     }
     :compare(file, placements) => {
-      timings = comparison.compare(read_program(file, options), placements, options.max_cycles)
+      timings = comparison.compare(read_program(file, options), placements, max_cycles)
       print(comparison.format(timings))
       check_halted(timings.all(timing => timing.is_halted))
     }
     :rank(file, stages, search) => {
-      check_arrangements(stages, search.max_arrangements)  // This doesn't wait for the program.
+      // This doesn't wait for the program.
+      check_arrangements(stages, Int(search.max_arrangements))
       loaded = read_program(file, options)
-      ranking = comparison.rank(loaded, stages, search.top, options.max_cycles)
+      ranking = comparison.rank(loaded, stages, Int(search.top), max_cycles)
       print(comparison.format(ranking.timings) + ranking.caption())
       check_halted(ranking.timings.all(timing => timing.is_halted))
     }
   }
 }
 
-// The library's messages leave out the argument that was refused, in case it's a secret.
+// When one of our types can't read an argument, the library says neither which it was nor why.
 fn explain(take e: cli.Error) -> cli.Error {
+  if e.reason is not :invalid { return e }
   at = e.position else return e
-  if e.reason is not :invalid or not Str(e.name).starts_with("PLACEMENT") { return e }
-
   typed = system.raw_name_bytes(Env.args()[at]).utf8_lossy()
-  message = "{e.name} {Placement.misfit}, but found {syntax.quote(typed)}"
-  cli.invalid("counterflow", system.unquoted_line(message))
+  problem: Text = if Str(e.name).starts_with("PLACEMENT") {
+    "{Placement.misfit}, but found {syntax.quote(typed)}"
+  } else if count.is_too_large(typed.trim_prefix("{e.name}=")) {
+    "is out of range"
+  } else {
+    return e
+  }
+
+  cli.invalid("counterflow", system.unquoted_line("{e.name} {problem}"))
 }
 
 fn obey_command_line() -> u8 {

@@ -1,0 +1,41 @@
+// A count that's given on the command line. It may have commas, as the program's own counts do.
+
+must not panic
+
+pub type Count = distinct Int
+
+// The only commas allowed are those that the number would be printed with.
+fn parse(text: Str) -> Int {
+  claim if succeeds and text.has(',') { result >= 1 and text == result.with_commas() }
+
+  number = text.bytes.filter(byte => byte != ',').utf8_lossy().parse_int()
+  if text.has(',') and (number < 1 or text != number.with_commas()) { fail ParseError.malformed }
+  number
+}
+
+// It's a number, but no Int can hold it.
+pub fn is_too_large(text: Str) -> Bool {
+  _ = parse(text) catch e { return e is :too_large }
+  false
+}
+
+pub Count is Shown {
+  fn text(self) -> Text { "{Int(self)}" }
+}
+
+pub Count is FromText {
+  misfit = "has to be an integer"
+
+  fn read(text: Str) -> Count? {
+    Count(parse(text) catch _ { return none })
+  }
+}
+
+// Any count that's printed, with its commas or without, reads back as that number.
+pub proof fn reads_back(count: Int) {
+  require 1 <= count <= Int.max_value()
+  claim Count.read(count.with_commas()) == Count(count)
+  claim Count.read("{count}") == Count(count)
+
+  decimal_without_commas(count)
+}
