@@ -268,5 +268,7 @@ That each of the four options is read that way, and the words of a refusal, are 
 - **That a listing reads back, and that assembly gives the same output as bytes.** The tests read
   back each opcode with every choice of registers, and with every number. They also try random
   programs and data, written with random labels, numbers and spacing, and the largest program.
+- **That a ranking's time grows in step with its rows.** test/ranking.sh lists 8,408,400 of them.
+  slow/ranking_time.sh tries each size of `--top`, and is run by hand, since it takes over a minute.
 - The reading of files, the command line and placements, and the exit codes. That includes skipping
   a byte-order mark, which happens before the proved steps see the text.
