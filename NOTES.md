@@ -69,7 +69,6 @@ None.
   program, so it doesn't wait for input, and a mistake in the program goes unreported.
 - `--max-arrangements` goes up to 9,223,372,036,854,775,807. A refusal gives any number up to that,
   and says "too many" in place of a larger one. It limits the count, and not the wait.
-- A number with a sign may not have commas, since the program never prints one.
 - A bad placement is quoted as a mistake in assembly is, with escapes for control characters, and an
   empty one is `""`. If an option is mistyped or has a bad value too, only that is reported.
 - Placements that tie stay in the order given. For `rank`, which treats `a` and `A` as different

@@ -6,8 +6,6 @@ pub type Count = distinct Int
 
 // The only commas allowed are those that the number would be printed with.
 fn parse(text: Str) -> Int {
-  claim if succeeds and text.has(',') { result >= 1 and text == result.with_commas() }
-
   number = text.bytes.filter(byte => byte != ',').utf8_lossy().parse_int()
   if text.has(',') and (number < 1 or text != number.with_commas()) { fail ParseError.malformed }
   number
@@ -27,6 +25,10 @@ pub Count is FromText {
   misfit = "has to be an integer"
 
   fn read(text: Str) -> Count? {
+    claim if result is some(count) and text.has(',') {
+      count >= 1 and text == Int(count).with_commas()
+    }
+
     Count(parse(text) catch _ { return none })
   }
 }
