@@ -1,4 +1,5 @@
 import random
+import ./helpers { placed }
 import ./hex
 import ./model
 import ./run { Run }
@@ -7,8 +8,8 @@ import ./timed { Place, Timed }
 // Returns the bands of a whole run, or of its first 150 cycles.
 fn bands(code: [u8], letters: Str) -> List<Text> {
   loaded = program.load(code)
-  units = Placement.read(letters) else panic("it's valid")
-  var current = Run.new(loaded, units, 150), picture = Chart.new(loaded, units)
+  placement = placed(letters)
+  var current = Run.new(loaded, placement, 150), picture = Chart.new(loaded, placement)
   var all = List<Text>()
   while not current.is_over() {
     events = current.step()

@@ -1,12 +1,13 @@
 import random
 import unicode
+import ./helpers { placed }
 import ./hex
 import ./model
 
 test "ranking in batches keeps what sorting everything would" {
   // set r1, 5; add r1, r1, r1; store r1, [r0+8]; load r2, [r0+8]; mul r2, r2, r1
   loaded = program.load(hex.parse("01100005 10110001 21100008 20200008 12220001"))
-  stages = Placement.read("AAAAMMM....") else panic("it's valid")
+  stages = placed("AAAAMMM....")
   everything = compare(loaded, stages.arrangements().list(), none)
   expect everything.size > 2 * usual_batch_size
 
@@ -17,7 +18,7 @@ test "ranking in batches keeps what sorting everything would" {
 test "any --top keeps the first rows of the whole ranking, and its last" (seed: u64) {
   var rng = random.new(seed)
   loaded = program.load(model.random_loop(edit rng, 1))
-  stages = Placement.read(model.random_placement(edit rng, 6)) else panic("it's valid")
+  stages = placed(model.random_placement(edit rng, 6))
   arrangements = stages.arrangements().list()
   one_time = time(loaded, arrangements[rng.below(arrangements.size)], none).cycles
   limit = [none, some(one_time)][rng.below(2)]
@@ -37,7 +38,7 @@ test "any --top keeps the first rows of the whole ranking, and its last" (seed: 
 test "whatever the limit, the caption says just what runs with no limit bear out" (seed: u64) {
   var rng = random.new(seed)
   loaded = program.load(model.random_loop(edit rng, 2))
-  stages = Placement.read(model.random_placement(edit rng, 5)) else panic("it's valid")
+  stages = placed(model.random_placement(edit rng, 5))
   truth = compare(loaded, stages.arrangements().list(), none)
   top = 1 + rng.below(5)
   limit = truth[rng.below(truth.size)].cycles - rng.below(2)
@@ -61,7 +62,7 @@ test "a table is lined up as the library would do it, whichever row is widest" (
   for _ in 0..=rng.below(5) {
     numbers = List.filled_by(4, _ => rng.below(10.pow(rng.below(11))))
     timings.push(Timing {
-      placement: Placement.read(model.random_placement(edit rng)) else panic("it's valid"),
+      placement: placed(model.random_placement(edit rng)),
       cycles: 1 + numbers[0],
       is_halted: rng.below(4) > 0,
       tally: Tally { stalls: numbers[1], flushed: numbers[2], canceled: numbers[3] },

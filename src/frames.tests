@@ -1,20 +1,19 @@
 import random
+import ./helpers { placed, tiny }
 import ./hex
 import ./model
-import ./placement { Placement }
 import ./run { Run }
 import ./timed { Climber, Timed }
 
 fn frame_at(cycle: Int, listing: Str, letters: Str) -> Text {
   loaded = program.load(hex.parse(listing))
-  var current = Run.new(loaded, Placement.read(letters) else panic("it's valid"), none)
+  var current = Run.new(loaded, placed(letters), none)
   var events = List<Event>()
   for _ in 0..cycle { events = current.step() }
   Layout.new(loaded).frame(current.machine, events).trim_end()
 }
 
 test "a frame shows both streams, and what passed between them" {
-  tiny = "01100005 10110001 21100008 00000000"
   expect frame_at(3, tiny, ".A.M") == """
     cycle 3
       registers (all zero)
@@ -104,7 +103,7 @@ test "each frame says what the timed model did in that cycle" (seed: u64) {
   letters = model.random_placement(edit rng)
   loaded = program.load(code)
   layout = Layout.new(loaded)
-  var current = Run.new(loaded, Placement.read(letters) else panic("it's valid"), 150)
+  var current = Run.new(loaded, placed(letters), 150)
   var slow = Timed.new(code, letters)
   while not current.is_over() {
     events = current.step()

@@ -72,18 +72,3 @@ fn Decoder.digit_of(self, character: u8) -> Digit {
 pub fn Decoder.finish(self) {
   if @place is :after_digit(_) { fail BadHex { line_number: @line_number } }
 }
-
-// Reads a text that's in memory already.
-pub fn parse(text: [u8]) -> List<u8> {
-  var decoder = Decoder.new(), bytes = List<u8>()
-  for character in text {
-    if decoder.read(character) is some(byte) { bytes.push(byte) }
-  }
-
-  decoder.finish()
-  bytes
-}
-
-expect parse("") == []
-expect parse("01 10 00fF  # set\r\n\n# only a comment\n\t2a#") == [0x01, 0x10, 0x00, 0xff, 0x2a]
-expect parse(each("00\n0 1", "00\n0x01", "#\nzz")) fails BadHex { line_number: 2 }

@@ -1,5 +1,20 @@
 import codec
 
+// Reads a text that's in memory already.
+pub fn parse(text: [u8]) -> List<u8> {
+  var decoder = Decoder.new(), bytes = List<u8>()
+  for character in text {
+    if decoder.read(character) is some(byte) { bytes.push(byte) }
+  }
+
+  decoder.finish()
+  bytes
+}
+
+expect parse("") == []
+expect parse("01 10 00fF  # set\r\n\n# only a comment\n\t2a#") == [0x01, 0x10, 0x00, 0xff, 0x2a]
+expect parse(each("00\n0 1", "00\n0x01", "#\nzz")) fails BadHex { line_number: 2 }
+
 // Reads a line at a time, and leaves the digits to the library.
 fn parse_by_lines(text: [u8]) -> List<u8> {
   var bytes = List<u8>()

@@ -1,15 +1,8 @@
 import random
 import ./flight { Binding }
+import ./helpers { example, placed }
 import ./hex
 import ./model { Model, Step }
-
-const gcd: [u8] = embed "../examples/gcd.hex"
-const squares: [u8] = embed "../examples/squares.hex"
-const fibonacci: [u8] = embed "../examples/fibonacci.hex"
-
-fn placed(text: Str) -> Placement {
-  Placement.read(text) else panic("a test's placement is valid")
-}
 
 // Returns the registers that a program leaves, or none if it doesn't halt soon.
 fn registers_after(listing: [u8]) -> List<Word>? {
@@ -24,9 +17,9 @@ fn registers_after(listing: [u8]) -> List<Word>? {
 }
 
 test "the examples give their answers" {
-  expect registers_after(gcd)?.get(1) == 21
-  expect registers_after(squares)?.get(3) == 2870
-  expect registers_after(fibonacci)?.get(3) == 144
+  expect registers_after(example("gcd.hex"))?.get(1) == 21
+  expect registers_after(example("squares.hex"))?.get(3) == 2870
+  expect registers_after(example("fibonacci.hex"))?.get(3) == 144
 }
 
 test "an empty program halts" { expect registers_after("") == List.filled(16, Word(0)) }
@@ -111,7 +104,7 @@ test "the register file answers the two oldest requests" {
 test "a register is never in the queue of requests twice" {
   // set r15, 1; add r14, r1, r2; add r14, r3, r4; add r14, r3, r5
   expect answers("01f00001 10e10002 10e30004 10e30005", ".MA") == [[1, 2], [3, 4], [5]]
-  expect events_of(squares, "....AM", 1000).size == 257
+  expect events_of(example("squares.hex"), "....AM", 1000).size == 257
 }
 
 test "a request is still answered after a redirect has reached the fetcher" {
@@ -245,8 +238,8 @@ test "the examples do what the plain machine does, on every placement of five st
   for number in 0..243 {
     text = [1, 3, 9, 27, 81].map(place => letters[number / place % 3]).join("")
     if text.has('A') and text.has('M') {
-      expect_same_as_model(hex.parse(gcd), text)
-      expect_same_as_model(hex.parse(fibonacci), text)
+      expect_same_as_model(hex.parse(example("gcd.hex")), text)
+      expect_same_as_model(hex.parse(example("fibonacci.hex")), text)
     }
   }
 }

@@ -3,6 +3,7 @@ import random
 import shlex
 import system
 import server/scenarios { CommandResult, run_command, start_command, write_file }
+import ./helpers { example, hex_examples, tiny }
 import ./model
 
 fn with_tool(scene: fn()) { scenarios.run(main, autostart: false, scene) }
@@ -38,19 +39,13 @@ test "a program may be written in hex" with scenarios {
   })
 }
 
-const examples = embed "../examples/"
-
 test "each hex example's comments say what its bytes do" {
-  for (name, text) in examples {
-    if name == "dot.asm" { continue }
+  for text in hex_examples() {
     comments = text.utf8_lossy().lines()[1..].map(line => line.cut('#').1?.words().list().join(" "))
     listing = program.load(hex.parse(text)).listing()
     expect listing.lines().map(line => some(line.words().list().join(" "))) == comments
   }
 }
-
-// set r1, 5; add r1, r1, r1; store r1, [r0+8]; halt
-const tiny = "01100005 10110001 21100008 00000000"
 
 fn lines(text: Str) -> Text { "{text}\n" }
 
@@ -139,12 +134,10 @@ test "a long chart is split into bands that fit a terminal" with scenarios {
   })
 }
 
-const fibonacci: [u8] = embed "../examples/fibonacci.hex"
-
 test "compare lists the placements from fastest to slowest, with the times that run gives"
     with scenarios {
   with_tool(() => {
-    write_file("p", fibonacci)
+    write_file("p", example("fibonacci.hex"))
     expected = lines("""
       placement  cycles  slower  stalls  flushed  canceled
       ....AM        227    0.0%      40        4       104  ████████████████
@@ -167,7 +160,7 @@ test "compare keeps the order of a tie, and puts a run that was cut short last" 
 
 test "rank lists the fastest arrangements and the slowest" with scenarios {
   with_tool(() => {
-    write_file("p", fibonacci)
+    write_file("p", example("fibonacci.hex"))
     every_row = run_command("compare -x p .AM .MA A.M AM. M.A MA.").stdout
     expect run_command("rank -x p AM. --top {each(5, 6, Int.max_value())}")
       == CommandResult { stdout: every_row + "These are all 6 arrangements.\n" }
@@ -188,7 +181,7 @@ test "rank lists ten unless it's told otherwise" with scenarios {
 
 test "rank says so if even one arrangement was cut short" with scenarios {
   with_tool(() => {
-    write_file("p", fibonacci)
+    write_file("p", example("fibonacci.hex"))
     expect run_command("rank -x p AAM... --top 1 --max-cycles 438").exit_code == 1
     expect run_command("rank -x p AAM... --top 1 --max-cycles 439").exit_code == 0
   })
@@ -246,12 +239,10 @@ test "every command refuses its input as soon as no more of it could make a prog
   })
 }
 
-const squares: [u8] = embed "../examples/squares.hex"
-
 // Given the time, MAA... takes 293 cycles and AAM... takes 335.
 test "rank doesn't call an arrangement the slowest if it was cut short" with scenarios {
   with_tool(() => {
-    write_file("p", squares)
+    write_file("p", example("squares.hex"))
     rows =
       run_command("rank -x p AAM... --top 1 --max-cycles 280").stdout.lines().map(row => "{row}")
     expect rows[1].starts_with(".A..MA ") and rows[2].starts_with("MAA... ")
@@ -272,7 +263,7 @@ test "the help goes to standard output" with scenarios {
 test "a comment doesn't hide the rest of a file whose lines end in carriage returns"
     with scenarios {
   with_tool(() => {
-    write_file("p", fibonacci.replace("\n", "\r"))
+    write_file("p", example("fibonacci.hex").replace("\n", "\r"))
     expected = lines("""
       ..AM halted after 201 cycles
       instructions: 65 retired, 2 flushed
@@ -380,7 +371,7 @@ test "rank accepts as many arrangements as its limit, and no more" with scenario
       MA...A        439  112.1%     238        1        61  ██████████████████████████████
       These are the fastest 3 of 60 arrangements, and the slowest.
       """)
-    write_file("p", fibonacci)
+    write_file("p", example("fibonacci.hex"))
     command = "rank -x p AAM... --top 3 --max-arrangements"
     expect run_command("{command} {each(60, Int.max_value())}")
       == CommandResult { stdout: expected }
@@ -573,8 +564,6 @@ test "a mistake in a label's use waits for the end of the input" with scenarios 
   })
 }
 
-const dot_product: [u8] = embed "../examples/dot.asm"
-
 fn dot_product_data() -> Text {
   xs = "[100]=3 [101]=1 [102]=4 [103]=1 [104]=5 [105]=9 [106]=2 [107]=6 [108]=5 [109]=3 [110]=5 "
     + "[111]=8 [112]=9 [113]=7 [114]=9 [115]=3"
@@ -585,7 +574,7 @@ fn dot_product_data() -> Text {
 
 test "the dot product spends no cycles on its data" with scenarios {
   with_tool(() => {
-    write_file("dot.asm", dot_product)
+    write_file("dot.asm", example("dot.asm"))
     expected = lines("""
       ..A.MA halted after 315 cycles
       instructions: 98 retired, 2 flushed
@@ -612,7 +601,7 @@ test "a minus is punctuation, and subtracts any number from a base" with scenari
 
 test "the dot product loses time where a multiplier is left out" with scenarios {
   with_tool(() => {
-    write_file("dot.asm", dot_product)
+    write_file("dot.asm", example("dot.asm"))
     expected = lines("""
       placement  cycles  slower  stalls  flushed  canceled
       ..a.MA        315    0.0%       0        2       176  ████████████████████████

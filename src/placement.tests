@@ -1,5 +1,6 @@
 import big { Nat }
 import random
+import ./helpers { placed }
 
 expect Placement.read(each("", "A", "M..", "AA.", "AMx", "am", "A M", "aM", "Aa", "AMm")) is none
 
@@ -9,14 +10,13 @@ test "a placement prints as it was written" {
 }
 
 test "only the highest unit of each kind is the last" {
-  placement = Placement.read("AM.AMA.") else panic("it's valid")
+  placement = placed("AM.AMA.")
   expect placement.sites.map(site => site.last_for.has(true))
     == [false, false, false, false, true, true, false]
 }
 
 fn arrangements_of(text: Str) -> List<Text> {
-  placement = Placement.read(text) else panic("it's valid")
-  placement.arrangements().map(other => other.text())
+  placed(text).arrangements().map(other => other.text())
 }
 
 test "each arrangement comes once" {
@@ -33,8 +33,7 @@ test "arrangements are ordered letter by letter: the dot, A, M and then a" {
 }
 
 fn stages(a: Int, m: Int, dots: Int, basic: Int = 0) -> Placement {
-  letters = "M".repeat(m) + "a".repeat(basic) + ".".repeat(dots) + "A".repeat(a)
-  Placement.read(letters) else panic("it's valid")
+  placed("M".repeat(m) + "a".repeat(basic) + ".".repeat(dots) + "A".repeat(a))
 }
 
 test "the count is the number of arrangements that are gone through, and none comes twice" {

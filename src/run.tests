@@ -1,15 +1,9 @@
 import random
 import ./flight { Packet }
+import ./helpers { example, hex_examples, placed }
 import ./hex
 import ./model { Model }
 import ./timed { Bundle, Counts, Timed }
-
-const examples = embed "../examples/"
-const squares: [u8] = embed "../examples/squares.hex"
-
-fn placed(letters: Str) -> Placement {
-  Placement.read(letters) else panic("a test's placement is valid")
-}
 
 fn bundle_of(packet: Packet) -> Bundle {
   slots = [packet.first, packet.second]
@@ -67,8 +61,7 @@ test "data takes no cycles, so a program with data keeps time with the timed mod
 }
 
 test "the hex examples keep time with the timed model" {
-  for (name, text) in examples {
-    if name == "dot.asm" { continue }
+  for text in hex_examples() {
     expect_same_timing(hex.parse(text), each("AM", "MA", "....AM", "M....A", "AMA.MA.."), 1000)
   }
 }
@@ -155,7 +148,7 @@ test "a program with no mul runs the same, cycle for cycle, with a as with A" (s
 }
 
 test "a program with a mul keeps time with the timed model, wherever the a and the A are" {
-  code = hex.parse(squares)
+  code = hex.parse(example("squares.hex"))
   for arrangement in placed("AaaM.").arrangements() {
     expect_same_timing(code, arrangement.text(), 1000)
   }
