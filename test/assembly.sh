@@ -1,6 +1,7 @@
 #!/bin/sh
 # Runs the largest programs in assembly, and endless ones, through the built program, $PROGRAM.
 set -eu
+. "$(dirname "$0")/helpers.sh"
 
 # 65,535 instructions and 65,536 words, each with a label. Every word holds the next one's address,
 # and the program follows that chain.
@@ -34,19 +35,11 @@ grep -q 'of 60 arrangements' out
 awk 'BEGIN { printf "[0] = 1"; for (i = 1; i < 65536; i++) printf ", 1" }' > full.asm
 test "$("$PROGRAM" list -a full.asm | wc -l)" -eq 65536
 
-many() { head -c "$2" /dev/zero | tr '\0' "$1"; }
 { printf 'jump '; many a 999995; printf '#\n'; many a 999995; printf ':'; } > wide.asm
 test "$("$PROGRAM" list -a wide.asm)" = '0  jump 1'
 
 # This reads standard input, which may never end.
-expect_mistake() {
-  code=0
-  timeout 20 "$PROGRAM" list -a - > out 2> err || code=$?
-  test "$code" -eq 2
-  test ! -s out
-  test "$(wc -l < err)" -eq 1
-  grep -q "$1" err
-}
+expect_mistake() { expect_refusal "$1" timeout 20 "$PROGRAM" list -a -; }
 
 { printf ' '; cat wide.asm; } | expect_mistake 'line 1: more than 1,000,000 bytes'
 expect_mistake 'line 1: more than 1,000,000 bytes' < /dev/zero

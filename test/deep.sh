@@ -1,6 +1,7 @@
 #!/bin/sh
 # Runs long programs and deep pipelines on the built program, $PROGRAM.
 set -eu
+. "$(dirname "$0")/helpers.sh"
 
 # Adds up 1 to 65,535 by way of memory, in 393,217 instructions. The sum wraps to 32,768.
 cat > sum.hex <<'END'
@@ -21,8 +22,8 @@ done
 
 # The same from 20 down, on 1,000 stages: set r1, 21, and the loop one address later.
 echo 01100015 0211ffff 21110000 20210000 21010000 10330002 32100001 > short.hex
-dots=$(printf '%0998d' 0 | tr 0 .)
-for placement in "AM$dots" "${dots}MA" "M${dots}A" "M$(echo "$dots" | tr . A)M"; do
+dots=$(many . 998)
+for placement in "AM$dots" "${dots}MA" "M${dots}A" "M$(many A 998)M"; do
   "$PROGRAM" run -x short.hex "$placement" --max-cycles 1000000 > out
   grep -q '^instructions: 128 retired,' out
   grep -qx 'registers: r3=210' out
@@ -31,7 +32,7 @@ done
 
 # The squares of 20 down to 1, on 1,000 stages that have only one multiplier.
 echo 01100014 12210001 10330002 0211ffff 32100001 > squares.hex
-basic=$(echo "$dots" | tr . a)
+basic=$(many a 998)
 for placement in "AM$basic" "${basic}MA"; do
   "$PROGRAM" run -x squares.hex "$placement" --max-cycles 1000000 > out
   grep -q '^instructions: 82 retired,' out

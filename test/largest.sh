@@ -1,6 +1,7 @@
 #!/bin/sh
 # Runs the longest program through every command of the built program, $PROGRAM.
 set -eu
+. "$(dirname "$0")/helpers.sh"
 
 # 21,845 times over: addi r1, r1, 1; store r1, [r1+0]; load r2, [r1+0]
 awk 'BEGIN { for (i = 0; i < 21845; i++) print "02110001 21110000 20210000" }' > longest.hex
@@ -23,33 +24,17 @@ grep -q 'of 60 arrangements' out
 "$PROGRAM" rank -x longest.hex AaM.. > out
 grep -q 'of 60 arrangements' out
 
+too_long='more than 65535 instructions'
 echo 00000000 >> longest.hex
-code=0
-"$PROGRAM" run -x longest.hex AM 2> err || code=$?
-test "$code" -eq 2
-grep -q 'more than 65535 instructions' err
+expect_refusal "$too_long" "$PROGRAM" run -x longest.hex AM
 
 # An input that never ends is refused too, whether it's a device or a pipe.
-code=0
-timeout 5 "$PROGRAM" list /dev/zero 2> err || code=$?
-test "$code" -eq 2
-grep -q 'more than 65535 instructions' err
-
-code=0
-yes 00 | timeout 5 "$PROGRAM" list -x - 2> err || code=$?
-test "$code" -eq 2
-grep -q 'more than 65535 instructions' err
+expect_refusal "$too_long" timeout 5 "$PROGRAM" list /dev/zero
+yes 00 | expect_refusal "$too_long" timeout 5 "$PROGRAM" list -x -
 
 # A placement about as long as an argument can be is counted at once, without a crash.
-many() { printf "%0${2}d" 0 | tr 0 "$1"; }
-expect_refusal() {
-  code=0
-  timeout 5 "$PROGRAM" rank /dev/null "$1" > out 2> err || code=$?
-  test "$code" -eq 2
-  test ! -s out
-  grep -q "have $2 arrangements" err
-}
+expect_count() { expect_refusal "have $2 arrangements" timeout 5 "$PROGRAM" rank /dev/null "$1"; }
 
-expect_refusal "AM$(many . 120000)" 14,400,360,002
-expect_refusal "AM$(many a 120000)" 14,400,360,002
-expect_refusal "$(many A 40000)$(many M 40000)$(many . 40000)" 'too many'
+expect_count "AM$(many . 120000)" 14,400,360,002
+expect_count "AM$(many a 120000)" 14,400,360,002
+expect_count "$(many A 40000)$(many M 40000)$(many . 40000)" 'too many'

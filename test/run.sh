@@ -1,6 +1,7 @@
 #!/bin/sh
 # Tries the built program, $PROGRAM, on raw bytes. It runs in an empty folder.
 set -eu
+. "$(dirname "$0")/helpers.sh"
 
 printf '\001\020\000\005\000\000\000\000' > program.bin
 "$PROGRAM" list program.bin > out
@@ -17,14 +18,7 @@ test ! -s err
 test "$("$PROGRAM" chart forever.bin AM | head -n 500 | wc -l)" -eq 500
 
 # Output that can't be written is reported, by everything that prints.
-expect_lost_output() {
-  code=0
-  "$PROGRAM" "$@" > /dev/full 2> err || code=$?
-  if [ "$code" -ne 3 ] || ! grep -q 'the output is incomplete' err; then
-    echo "$* exited with $code, and said: $(cat err)"
-    exit 1
-  fi
-}
+expect_lost_output() { expect_failure 3 'the output is incomplete' "$PROGRAM" "$@" > /dev/full; }
 
 if [ -w /dev/full ]; then
   expect_lost_output list program.bin
