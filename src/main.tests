@@ -73,13 +73,6 @@ test "a run that's cut short says so" with scenarios {
   })
 }
 
-test "a placement without both kinds of unit is refused" with scenarios {
-  with_tool(() => {
-    ran = run_command("run -x - A.A", input: tiny)
-    expect ran.exit_code == 2 and ran.stderr.contains("at least one A and one M")
-  })
-}
-
 fn headings(output: Str) -> List<Text> {
   output.lines().filter(line => line.starts_with("cycle")).map(line => "{line}")
 }
@@ -217,10 +210,7 @@ fn scattered_hex(edit rng: random.Rng, bytes: [u8]) -> List<u8> {
 test "every command refuses its input as soon as no more of it could make a program" (seed: u64)
     with scenarios {
   var rng = random.new(seed)
-  commands: List<Str> = [
-    "list -", "run - AM", "draw - AM", "chart - AM", "compare - AM MA", "rank - AM.",
-  ]
-  command = commands[rng.below(commands.size)]
+  command = random_command(edit rng, "-")
   excess = List.filled(4 * 65535 + 1 + rng.below(9), u8(0))
   before = scattered_hex(edit rng, excess[..rng.below(100)])
   too_long = "the program has more than 65535 instructions"
@@ -431,22 +421,35 @@ test "only rank takes --max-arrangements, and lists it in its help" with scenari
   with_tool(() => {
     expect run_command("rank --help").stdout.contains("--max-arrangements N")
 
-    command = each("list -", "run - AM", "draw - AM", "chart - AM", "compare - AM")
+    command = each(every_command("-").filter(line => not line.starts_with("rank")))
     expect not run_command("{command} --help").stdout.contains("--max-arrangements")
     ran = run_command("{command} -x --max-arrangements 9", input: tiny)
     expect ran.exit_code == 2 and ran.stderr.contains("unknown option --max-arrangements")
   })
 }
 
-const every_command: List<Str> = [
-  "list p", "run p A.M", "draw p A.M", "chart p A.M", "compare p AM MA", "rank p AM.",
-]
+// Returns a command line for each command, which reads its program from that file.
+fn every_command(file: Str) -> List<Text> {
+  [
+    "list {file}",
+    "run {file} A.M",
+    "draw {file} A.M",
+    "chart {file} A.M",
+    "compare {file} AM MA",
+    "rank {file} AM.",
+  ]
+}
+
+fn random_command(edit rng: random.Rng, file: Str) -> Text {
+  commands = every_command(file)
+  commands[rng.below(commands.size)]
+}
 
 test "every command gives the same output for a program in assembly as in bytes" (seed: u64)
     with scenarios {
   var rng = random.new(seed)
   code = model.random_program(edit rng)
-  command = "{every_command[rng.below(every_command.size)]} --max-cycles 60"
+  command = "{random_command(edit rng, "p")} --max-cycles 60"
   with_tool(() => {
     write_file("p", code)
     expected = run_command(command)
@@ -458,7 +461,7 @@ test "every command gives the same output for a program in assembly as in bytes"
 test "a program can't be in both hex and assembly" with scenarios {
   with_tool(() => {
     write_file("p", "")
-    expect run_command("{each(every_command)} {each("-a -x", "--hex --assembly")}")
+    expect run_command("{each(every_command("p"))} {each("-a -x", "--hex --assembly")}")
       == refusal("--hex and --assembly can't be used together (see --help)")
   })
 }
@@ -473,7 +476,7 @@ test "an instruction's own address has to be right" with scenarios {
 test "a mistake in assembly is refused without waiting for more, even in its own comment"
     with scenarios {
   with_tool(() => {
-    process = start_command("{each(every_command).replace(" p", " -")} -a")
+    process = start_command("{each(every_command("-"))} -a")
     process.type_bytes("jump 9\r\nstop{each("\n", "\r", " # and so on")}")
     expect process.wait_for_exit(1m) == 2 and process.stdout() == ""
     expect process.stderr() == refusal("line 2: expected an instruction, but found \"stop\"").stderr
@@ -679,11 +682,12 @@ test "an a above every A is the last unit for all arithmetic but a mul" with sce
   })
 }
 
-test "an a doesn't stand in for a placement's A, even if the program has no mul" with scenarios {
+test "a placement needs an M and an A, and an a won't do, even with no mul" with scenarios {
   with_tool(() => {
     command = each("run", "draw", "chart", "rank")
-    expect run_command("{command} -a - a.aM", input: lines(summing))
-      == bad_placement("PLACEMENT", `"a.aM"`)
+    letters = each("A.A", "a.aM")
+    expect run_command("{command} -a - {letters}", input: lines(summing))
+      == bad_placement("PLACEMENT", "\"{letters}\"")
   })
 }
 
@@ -711,8 +715,6 @@ test "rank tells a from A, and lists a last in a tie" with scenarios {
   })
 }
 
-const doubling = "# Doubles 5, and stores it.\r\n01 10 0005\r\n10 11 0001\r\n21 10 0008\r\n"
-
 test "hex may begin with a byte-order mark" with scenarios {
   with_tool(() => {
     expected = lines("""
@@ -723,8 +725,8 @@ test "hex may begin with a byte-order mark" with scenarios {
       registers: r1=10
       memory: [8]=10
       """)
-    expect run_command("run -x - .A.M", input: "\u{feff}{doubling}")
-      == CommandResult { stdout: expected }
+    text = example("tiny.hex").replace("\n", "\r\n")
+    expect run_command("run -x - .A.M", input: mark + text) == CommandResult { stdout: expected }
     expect run_command("list -x -", input: "\u{feff}01 10 0005\n\u{feff}10 11 0001\n")
       == refusal("line 2: expected pairs of hex digits")
   })
@@ -767,7 +769,7 @@ test "a byte-order mark at the start changes nothing, however the text arrives" 
     text.add(contents[rng.below(contents.size)])
   }
 
-  command = "{every_command[rng.below(every_command.size)]} {flag}"
+  command = "{random_command(edit rng, "p")} {flag}"
   marked = concat([mark, text])
   with_tool(() => {
     write_file("p", text)
@@ -837,7 +839,7 @@ fn bad_placement(operand: Str, found: Str) -> CommandResult {
 
 test "compare says which placement is the first bad one" with scenarios {
   with_tool(() => {
-    expect run_command("compare -x - AM aM MA {each("", "AxM")}", input: doubling)
+    expect run_command("compare -x - AM aM MA {each("", "AxM")}", input: tiny)
       == bad_placement("PLACEMENTS", `"aM"`)
   })
 }
