@@ -1,4 +1,5 @@
-// These tests run the real main on a simulated machine.
+// The tests in end_to_end/ run the real main on a simulated machine, and share these helpers.
+
 import random
 import shlex
 import system
@@ -6,10 +7,54 @@ import server/scenarios { CommandResult, run_command, start_command, write_file 
 import ./helpers { example, hex_examples, tiny }
 import ./model
 
-fn with_tool(scene: fn()) { scenarios.run(main, autostart: false, scene) }
+pub fn with_tool(scene: fn()) { scenarios.run(main, autostart: false, scene) }
 
-fn refusal(message: Str) -> CommandResult {
+pub fn refusal(message: Str) -> CommandResult {
   CommandResult { exit_code: 2, stderr: "counterflow: {message}\n" }
+}
+
+pub fn over_limit(amount: Str, limit: Str) -> CommandResult {
+  refusal("the stages have {amount} arrangements, and --max-arrangements allows {limit}")
+}
+
+// Returns a command line for each command, which reads its program from that file.
+pub fn every_command(file: Str) -> List<Text> {
+  [
+    "list {file}",
+    "run {file} A.M",
+    "draw {file} A.M",
+    "chart {file} A.M",
+    "compare {file} AM MA",
+    "rank {file} AM.",
+  ]
+}
+
+pub fn random_command(edit rng: random.Rng, file: Str) -> Text {
+  commands = every_command(file)
+  commands[rng.below(commands.size)]
+}
+
+pub fn lines(text: Str) -> Text { "{text}\n" }
+
+pub fn headings(output: Str) -> List<Text> {
+  output.lines().filter(line => line.starts_with("cycle")).map(line => "{line}")
+}
+
+pub const summing = """
+  xs: [10] = 4, 5, 6
+  set r1, 3
+  loop: addi r1, r1, -1
+  load r2, [r1+xs]
+  add r3, r3, r2
+  jne r1, r0, loop
+  """
+
+pub fn dot_product_data() -> Text {
+  xs = "[100]=3 [101]=1 [102]=4 [103]=1 [104]=5 [105]=9 [106]=2 [107]=6 [108]=5 [109]=3 [110]=5 "
+    + "[111]=8 [112]=9 [113]=7 [114]=9 [115]=3"
+  ys = "[200]=2 [201]=7 [202]=1 [203]=8 [204]=2 [205]=8 [206]=1 [207]=8 [208]=2 [209]=8 [210]=4 "
+    + "[211]=5 [212]=9 [213]=1 [214]=4 [215]=5"
+  "{xs} {ys}"
 }
 
 test "list prints a program from a file or standard input" with scenarios {
@@ -47,8 +92,6 @@ test "each hex example's comments say what its bytes do" {
   }
 }
 
-fn lines(text: Str) -> Text { "{text}\n" }
-
 test "run prints the time and the final state" with scenarios {
   with_tool(() => {
     expected = lines("""
@@ -71,10 +114,6 @@ test "a run that's cut short says so" with scenarios {
     expect ran.stderr == "counterflow: a run reached --max-cycles before it halted\n"
     expect ran.exit_code == 1
   })
-}
-
-fn headings(output: Str) -> List<Text> {
-  output.lines().filter(line => line.starts_with("cycle")).map(line => "{line}")
 }
 
 test "draw prints a frame for each cycle that's asked for, and then the outcome" with scenarios {
@@ -127,59 +166,6 @@ test "a long chart is split into bands that fit a terminal" with scenarios {
   })
 }
 
-test "compare lists the placements from fastest to slowest, with the times that run gives"
-    with scenarios {
-  with_tool(() => {
-    write_file("p", example("fibonacci.hex"))
-    expected = lines("""
-      placement  cycles  slower  stalls  flushed  canceled
-      ....AM        227    0.0%      40        4       104  ████████████████
-      A..M.A        249    9.7%      40        4       104  █████████████████
-      M....A        443   95.2%     242        1        61  ██████████████████████████████
-      """)
-    expect run_command("compare -x p M....A ....AM A..M.A") == CommandResult { stdout: expected }
-    expect run_command("run -x p M....A").stdout.starts_with("M....A halted after 443 cycles")
-  })
-}
-
-test "compare keeps the order of a tie, and puts a run that was cut short last" with scenarios {
-  with_tool(() => {
-    ran = run_command("compare -x - A..M.A MA AM --max-cycles 13", input: tiny)
-    rows = ran.stdout.lines()[1..].map(row => row.words().list()[..3].join(" "))
-    expect rows == ["MA 13 0.0%", "AM 13 0.0%", "A..M.A >13 ?"]
-    expect ran.exit_code == 1
-  })
-}
-
-test "rank lists the fastest arrangements and the slowest" with scenarios {
-  with_tool(() => {
-    write_file("p", example("fibonacci.hex"))
-    every_row = run_command("compare -x p .AM .MA A.M AM. M.A MA.").stdout
-    expect run_command("rank -x p AM. --top {each(5, 6, Int.max_value())}")
-      == CommandResult { stdout: every_row + "These are all 6 arrangements.\n" }
-
-    rows = every_row.lines()
-    caption = "These are the fastest 2 of 6 arrangements, and the slowest."
-    expect run_command("rank -x p AM. --top 2").stdout.lines()
-      == [rows[0], rows[1], rows[2], rows[6], caption]
-  })
-}
-
-test "rank lists ten unless it's told otherwise" with scenarios {
-  with_tool(() => {
-    expect run_command("rank -x - AM..", input: tiny).stdout
-      .ends_with("These are the fastest 10 of 12 arrangements, and the slowest.\n")
-  })
-}
-
-test "rank says so if even one arrangement was cut short" with scenarios {
-  with_tool(() => {
-    write_file("p", example("fibonacci.hex"))
-    expect run_command("rank -x p AAM... --top 1 --max-cycles 438").exit_code == 1
-    expect run_command("rank -x p AAM... --top 1 --max-cycles 439").exit_code == 0
-  })
-}
-
 test "a reader that goes away ends the tool with 141" with scenarios {
   with_tool(() => {
     write_file("p", tiny)
@@ -226,19 +212,6 @@ test "every command refuses its input as soon as no more of it could make a prog
     process.type_bytes(input)
     expect process.wait_for_exit(1m) == 2
     expect process.stdout() == "" and process.stderr() == refusal(message).stderr
-  })
-}
-
-// Given the time, MAA... takes 293 cycles and AAM... takes 335.
-test "rank doesn't call an arrangement the slowest if it was cut short" with scenarios {
-  with_tool(() => {
-    write_file("p", example("squares.hex"))
-    rows =
-      run_command("rank -x p AAM... --top 1 --max-cycles 280").stdout.lines().map(row => "{row}")
-    expect rows[1].starts_with(".A..MA ") and rows[2].starts_with("MAA... ")
-    expect rows[3] == "These are the fastest 1 of 60 arrangements, and 1 that was cut short."
-    expect run_command("rank -x p AAM... --top 2 --max-cycles 100").stdout
-      .ends_with("These are 3 of 60 arrangements, which were all cut short.\n")
   })
 }
 
@@ -330,121 +303,6 @@ test "in raw bytes, a carriage return and a line feed are data" with scenarios {
   })
 }
 
-fn over_limit(amount: Str, limit: Str) -> CommandResult {
-  refusal("the stages have {amount} arrangements, and --max-arrangements allows {limit}")
-}
-
-test "rank refuses more than ten million arrangements, whatever else it's told" with scenarios {
-  with_tool(() => {
-    flags = each("", "--top 1", "--max-cycles 1")
-    expect run_command("rank -x - AAAAAAAAAAMMMMMMMMMM..... {flags}", input: tiny)
-      == over_limit("9,816,086,280", "10,000,000")
-  })
-}
-
-test "rank refuses without waiting for the program" with scenarios {
-  with_tool(() => {
-    process = start_command("rank - AM{".".repeat(3161)}")
-    expect process.wait_for_exit(1m) == 2
-    expect process.stdout() == ""
-    expect process.stderr() == over_limit("10,001,406", "10,000,000").stderr
-  })
-}
-
-test "rank accepts as many arrangements as its limit, and no more" with scenarios {
-  with_tool(() => {
-    expected = lines("""
-      placement  cycles  slower  stalls  flushed  canceled
-      ..MA.A        207    0.0%       2        3        95  ███████████████
-      ..MAA.        207    0.0%       2        3        95  ███████████████
-      .AMA..        207    0.0%       2        3        94  ███████████████
-      MA...A        439  112.1%     238        1        61  ██████████████████████████████
-      These are the fastest 3 of 60 arrangements, and the slowest.
-      """)
-    write_file("p", example("fibonacci.hex"))
-    command = "rank -x p AAM... --top 3 --max-arrangements"
-    expect run_command("{command} {each(60, Int.max_value())}")
-      == CommandResult { stdout: expected }
-    expect run_command("{command} 59") == over_limit("60", "59")
-  })
-}
-
-test "the number that rank refuses is the number that it would have tried" (seed: u64)
-    with scenarios {
-  var rng = random.new(seed)
-  stages = model.random_placement(edit rng, 6)
-  with_tool(() => {
-    unlimited = run_command("rank -x - {stages} --top 1000", input: tiny)
-    tried = Set.of(unlimited.stdout.lines()).size - 2  // There's a heading and a caption.
-    expect run_command("rank -x - {stages} --top 1000 --max-arrangements {tried}", input: tiny)
-      == unlimited
-    expect run_command("rank -x - {stages} --max-arrangements {tried - 1}", input: tiny)
-      == over_limit("{tried}", "{tried - 1}")
-  })
-}
-
-test "rank says \"too many\" just when no limit would be high enough" with scenarios {
-  with_tool(() => {
-    stages = "A".repeat(33) + "M".repeat(33)
-    expect run_command("rank -x - {stages}", input: tiny)
-      == over_limit("7,219,428,434,016,265,740", "10,000,000")
-    expect run_command("rank -x - {stages}M --max-arrangements {Int.max_value()}", input: tiny)
-      == over_limit("too many", "9,223,372,036,854,775,807")
-    expect run_command("rank -x - {"A".repeat(30)}{"M".repeat(30)}{".".repeat(30)}", input: tiny)
-      == over_limit("too many", "10,000,000")
-  })
-}
-
-test "a long placement with few arrangements is ranked" with scenarios {
-  with_tool(() => {
-    expected = lines("""
-      placement                                 cycles  slower  stalls  flushed  canceled
-      AAAAAAAAAAAAAAAAAAAAAAAAAAAAAAAAAAAAAAAM      49    0.0%       0        0         4  █████████████████
-      MAAAAAAAAAAAAAAAAAAAAAAAAAAAAAAAAAAAAAAA      89   81.6%      40        0         5  ██████████████████████████████
-      These are the fastest 1 of 40 arrangements, and the slowest.
-      """)
-    expect run_command("rank -x - {"A".repeat(39)}M --top 1 --max-arrangements 40", input: tiny)
-      == CommandResult { stdout: expected }
-  })
-}
-
-test "--max-arrangements is from 1 to the largest Int" with scenarios {
-  with_tool(() => {
-    limit = each("0", "-1", "9223372036854775808")
-    ran = run_command("rank -x - AM --max-arrangements {limit}", input: tiny)
-    expect ran.exit_code == 2 and ran.stdout == ""
-    expect ran.stderr.starts_with("counterflow: --max-arrangements ")
-  })
-}
-
-test "only rank takes --max-arrangements, and lists it in its help" with scenarios {
-  with_tool(() => {
-    expect run_command("rank --help").stdout.contains("--max-arrangements N")
-
-    command = each(every_command("-").filter(line => not line.starts_with("rank")))
-    expect not run_command("{command} --help").stdout.contains("--max-arrangements")
-    ran = run_command("{command} -x --max-arrangements 9", input: tiny)
-    expect ran.exit_code == 2 and ran.stderr.contains("unknown option --max-arrangements")
-  })
-}
-
-// Returns a command line for each command, which reads its program from that file.
-fn every_command(file: Str) -> List<Text> {
-  [
-    "list {file}",
-    "run {file} A.M",
-    "draw {file} A.M",
-    "chart {file} A.M",
-    "compare {file} AM MA",
-    "rank {file} AM.",
-  ]
-}
-
-fn random_command(edit rng: random.Rng, file: Str) -> Text {
-  commands = every_command(file)
-  commands[rng.below(commands.size)]
-}
-
 test "every command gives the same output for a program in assembly as in bytes" (seed: u64)
     with scenarios {
   var rng = random.new(seed)
@@ -530,32 +388,6 @@ test "list prints labels as their numbers, and then the data" with scenarios {
   })
 }
 
-test "every run of rank and compare starts from the same data" with scenarios {
-  with_tool(() => {
-    write_file("p", lines("""
-      count: [0] = 3
-      again: load r1, [r0+count]
-      jeq r1, r0, done
-      addi r1, r1, -1
-      store r1, [r0+count]
-      jump again
-      done:
-      """))
-    rows = lines("""
-      placement  cycles  slower  stalls  flushed  canceled
-      .AM            61    0.0%      11        1        13  ██████████████████████
-      .MA            66    8.2%      10        2         7  ████████████████████████
-      AM.            68   11.5%      28        0        10  ████████████████████████
-      A.M            76   24.6%      29        0        10  ███████████████████████████
-      MA.            79   29.5%      25        1        13  ████████████████████████████
-      M.A            85   39.3%      24        2        11  ██████████████████████████████
-      """)
-    expect run_command("rank -a p AM.")
-      == CommandResult { stdout: rows + "These are all 6 arrangements.\n" }
-    expect run_command("compare -a p M.A MA. A.M AM. .MA .AM") == CommandResult { stdout: rows }
-  })
-}
-
 test "a mistake in a label's use waits for the end of the input" with scenarios {
   with_tool(() => {
     expect run_command(
@@ -565,14 +397,6 @@ test "a mistake in a label's use waits for the end of the input" with scenarios 
     expect run_command("list -a -", input: "halt\njump xs\nset r1, missing\njump 9\nxs: [1] = 4\n")
       == refusal("line 2: the label \"xs\" names data, and not an instruction")
   })
-}
-
-fn dot_product_data() -> Text {
-  xs = "[100]=3 [101]=1 [102]=4 [103]=1 [104]=5 [105]=9 [106]=2 [107]=6 [108]=5 [109]=3 [110]=5 "
-    + "[111]=8 [112]=9 [113]=7 [114]=9 [115]=3"
-  ys = "[200]=2 [201]=7 [202]=1 [203]=8 [204]=2 [205]=8 [206]=1 [207]=8 [208]=2 [209]=8 [210]=4 "
-    + "[211]=5 [212]=9 [213]=1 [214]=4 [215]=5"
-  "{xs} {ys}"
 }
 
 test "the dot product spends no cycles on its data" with scenarios {
@@ -659,15 +483,6 @@ test "a mul goes through an a as through a plain stage, and an add doesn't" with
   })
 }
 
-const summing = """
-  xs: [10] = 4, 5, 6
-  set r1, 3
-  loop: addi r1, r1, -1
-  load r2, [r1+xs]
-  add r3, r3, r2
-  jne r1, r0, loop
-  """
-
 test "an a above every A is the last unit for all arithmetic but a mul" with scenarios {
   with_tool(() => {
     expected = lines("""
@@ -694,24 +509,6 @@ test "a placement needs an M and an A, and an a won't do, even with no mul" with
 test "the help gives the letter for a unit with no multiplier" with scenarios {
   with_tool(() => {
     expect run_command("--help").stdout.contains("a is one with no multiplier")
-  })
-}
-
-test "rank tells a from A, and lists a last in a tie" with scenarios {
-  with_tool(() => {
-    expected = lines("""
-      placement  cycles  slower  stalls  flushed  canceled
-      AaM            42    0.0%       7        1        15  ████████████████████████
-      aAM            42    0.0%       7        1        15  ████████████████████████
-      AMa            47   11.9%       3        2        15  ███████████████████████████
-      aMA            47   11.9%       3        2        15  ███████████████████████████
-      MAa            54   28.6%      12        1        16  ██████████████████████████████
-      MaA            54   28.6%      12        1        16  ██████████████████████████████
-      These are all 6 arrangements.
-      """)
-    expect run_command("rank -a - aAM", input: lines(summing)) == CommandResult { stdout: expected }
-    expect run_command("rank -a - AAAAaaaaMMMM....", input: lines(summing))
-      == over_limit("63,063,000", "10,000,000")
   })
 }
 
@@ -901,23 +698,6 @@ test "a mistyped option isn't taken for a bad placement" with scenarios {
     expect run_command("compare p AM -M") == refusal("unknown option -M (see --help)")
     expect run_command("compare p aM --max-cycles 0")
       == refusal("--max-cycles must be at least 1 (see --help)")
-  })
-}
-
-test "--max-arrangements takes a count as rank prints it" with scenarios {
-  with_tool(() => {
-    expected = lines("""
-      placement  cycles  slower  stalls  flushed  canceled
-      .A...AaMM      43    0.0%       6        1        34  ███████████████
-      .A...aAMM      43    0.0%       6        1        34  ███████████████
-      .A..A.aMM      43    0.0%       6        1        34  ███████████████
-      MMaA....A      88  104.7%      40        3        25  ██████████████████████████████
-      These are the fastest 3 of 3,780 arrangements, and the slowest.
-      """)
-    command = "rank -a - AAaMM.... --top 3 --max-arrangements"
-    expect run_command("{command} 3,779", input: lines(summing)) == over_limit("3,780", "3,779")
-    expect run_command("{command} 3,780", input: lines(summing))
-      == CommandResult { stdout: expected }
   })
 }
 
