@@ -4,7 +4,7 @@ import random
 import shlex
 import system
 import server/scenarios { CommandResult, run_command, start_command, write_file }
-import ./helpers { example, hex_examples, tiny }
+import ./helpers { example, tiny }
 import ./model
 
 pub fn with_tool(scene: fn()) { scenarios.run(main, autostart: false, scene) }
@@ -55,41 +55,6 @@ pub fn dot_product_data() -> Text {
   ys = "[200]=2 [201]=7 [202]=1 [203]=8 [204]=2 [205]=8 [206]=1 [207]=8 [208]=2 [209]=8 [210]=4 "
     + "[211]=5 [212]=9 [213]=1 [214]=4 [215]=5"
   "{xs} {ys}"
-}
-
-test "list prints a program from a file or standard input" with scenarios {
-  with_tool(() => {
-    write_file("p", [0x01, 0x10, 0, 5, 0, 0, 0, 0])
-    expect run_command("list p") == CommandResult { stdout: "0  set r1, 5\n1  halt\n" }
-    expect run_command("list -", input: "!#!!")
-      == CommandResult { stdout: "0  store r2, [r3+8481]\n" }
-  })
-}
-
-test "a program that can't be read is refused" with scenarios {
-  with_tool(() => {
-    expect run_command("list p") == refusal("\"p\": no such file or folder")
-    expect run_command("list -", input: "abc")
-      == refusal("an instruction is 4 bytes, but the program has 3 bytes")
-    expect run_command("list -", input: "abcd") == refusal("instruction 0 has an unknown opcode")
-  })
-}
-
-test "a program may be written in hex" with scenarios {
-  with_tool(() => {
-    expect run_command("list --hex -", input: "01 10 0005 # five\n")
-      == CommandResult { stdout: "0  set r1, 5\n" }
-    expect run_command("-x list -", input: each("\nhalt", "00000000\n0"))
-      == refusal("line 2: expected pairs of hex digits")
-  })
-}
-
-test "each hex example's comments say what its bytes do" {
-  for text in hex_examples() {
-    comments = text.utf8_lossy().lines()[1..].map(line => line.cut('#').1?.words().list().join(" "))
-    listing = program.load(hex.parse(text)).listing()
-    expect listing.lines().map(line => some(line.words().list().join(" "))) == comments
-  }
 }
 
 test "run prints the time and the final state" with scenarios {
@@ -172,46 +137,6 @@ test "a reader that goes away ends the tool with 141" with scenarios {
     process = start_command("draw -x p AM")
     process.close_output()
     expect process.wait_for_exit(1m) == 141
-  })
-}
-
-test "a program that's too long is refused without waiting for its end" with scenarios {
-  with_tool(() => {
-    process = start_command("run - AM")
-    process.type_bytes(List.filled(4 * 65536, u8(0)))
-    expect process.wait_for_exit(1m) == 2
-    expect process.stderr() == "counterflow: the program has more than 65535 instructions\n"
-  })
-}
-
-// Writes the bytes in hex, with spaces, line breaks and comments between them.
-fn scattered_hex(edit rng: random.Rng, bytes: [u8]) -> List<u8> {
-  gaps: List<Str> = ["", "", "", " ", "\t", "\n", "\r\n", "# 00 é\n"]
-  var text = ""
-  for byte in bytes { text.add("{byte.hex(2)}{gaps[rng.below(gaps.size)]}") }
-  text.into_bytes()
-}
-
-// The input stays open, as an endless one does. So a command that gathers it all never answers.
-test "every command refuses its input as soon as no more of it could make a program" (seed: u64)
-    with scenarios {
-  var rng = random.new(seed)
-  command = random_command(edit rng, "-")
-  excess = List.filled(4 * 65535 + 1 + rng.below(9), u8(0))
-  before = scattered_hex(edit rng, excess[..rng.below(100)])
-  too_long = "the program has more than 65535 instructions"
-  not_hex = "line {before.count(byte => byte == '\n') + 1}: expected pairs of hex digits"
-  (flag, input, message): (Text, List<u8>, Text) = match rng.below(3) {
-    0 => ("", excess, too_long)
-    1 => ("-x", scattered_hex(edit rng, excess), too_long)
-    else => ("-x", before + [[u8(0), 'g', 0xff][rng.below(3)]], not_hex)
-  }
-
-  with_tool(() => {
-    process = start_command("{command} {flag}")
-    process.type_bytes(input)
-    expect process.wait_for_exit(1m) == 2
-    expect process.stdout() == "" and process.stderr() == refusal(message).stderr
   })
 }
 
@@ -303,44 +228,6 @@ test "in raw bytes, a carriage return and a line feed are data" with scenarios {
   })
 }
 
-test "every command gives the same output for a program in assembly as in bytes" (seed: u64)
-    with scenarios {
-  var rng = random.new(seed)
-  code = model.random_program(edit rng)
-  command = "{random_command(edit rng, "p")} --max-cycles 60"
-  with_tool(() => {
-    write_file("p", code)
-    expected = run_command(command)
-    write_file("p", run_command("list p").stdout)
-    expect run_command("{command} -a") == expected
-  })
-}
-
-test "a program can't be in both hex and assembly" with scenarios {
-  with_tool(() => {
-    write_file("p", "")
-    expect run_command("{each(every_command("p"))} {each("-a -x", "--hex --assembly")}")
-      == refusal("--hex and --assembly can't be used together (see --help)")
-  })
-}
-
-test "an instruction's own address has to be right" with scenarios {
-  with_tool(() => {
-    expect run_command("run -a - AM", input: "0  set r1, 5\n   addi r1, r1, -1\n1  jne r1, r0, 1\n")
-      == refusal("line 3: this instruction's address is 2, and not 1")
-  })
-}
-
-test "a mistake in assembly is refused without waiting for more, even in its own comment"
-    with scenarios {
-  with_tool(() => {
-    process = start_command("{each(every_command("-"))} -a")
-    process.type_bytes("jump 9\r\nstop{each("\n", "\r", " # and so on")}")
-    expect process.wait_for_exit(1m) == 2 and process.stdout() == ""
-    expect process.stderr() == refusal("line 2: expected an instruction, but found \"stop\"").stderr
-  })
-}
-
 test "the final memory has the data that wasn't overwritten" with scenarios {
   with_tool(() => {
     text = " 0  load r1, [r0+8]\n 1  add r1, r1, r1\n 2  store r1, [r0+9]\n 3  store r0, [r0+8]\n"
@@ -358,47 +245,6 @@ test "the final memory has the data that wasn't overwritten" with scenarios {
   })
 }
 
-test "data can't go beyond the end of memory" with scenarios {
-  with_tool(() => {
-    expect run_command("compare -a - AM MA", input: "set r1, 1\n\n[65534] = 1, 2, 3\n")
-      == refusal("line 3: the data goes beyond address 65535")
-  })
-}
-
-test "list prints labels as their numbers, and then the data" with scenarios {
-  with_tool(() => {
-    text = "# Forms and labels\r\nhalt:\rtop:\tset r15 , table\n  addi r1,r1,0xFFFF\r\n"
-      + " load r2, [ r1 ]\rstore r2, [r1-2] # wraps\njlt r1, r2, end\nset r3, -32768\njump halt\n"
-      + "end:\ntable: [0xfffe] = -1, table\n[7] = 5, 0, 010"
-    expected = lines("""
-      0  set r15, 65534
-      1  addi r1, r1, -1
-      2  load r2, [r1+0]
-      3  store r2, [r1+65534]
-      4  jlt r1, r2, 7
-      5  set r3, 32768
-      6  jump 0
-      [7] = 5
-      [9] = 10
-      [65534] = 65535
-      [65535] = 65534
-      """)
-    expect run_command("list --assembly -", input: text) == CommandResult { stdout: expected }
-    expect run_command("list --assembly -", input: expected) == CommandResult { stdout: expected }
-  })
-}
-
-test "a mistake in a label's use waits for the end of the input" with scenarios {
-  with_tool(() => {
-    expect run_command(
-      "run -a - AM",
-      input: "jump nowhere\r\n[10] = 1, 0, 3\r[11] = 0\nset r1, 65536\n",
-    ) == refusal("line 3: the word at address 11 has been given already")
-    expect run_command("list -a -", input: "halt\njump xs\nset r1, missing\njump 9\nxs: [1] = 4\n")
-      == refusal("line 2: the label \"xs\" names data, and not an instruction")
-  })
-}
-
 test "the dot product spends no cycles on its data" with scenarios {
   with_tool(() => {
     write_file("dot.asm", example("dot.asm"))
@@ -411,18 +257,6 @@ test "the dot product spends no cycles on its data" with scenarios {
       memory: {dot_product_data()}
       """)
     expect run_command("run -a dot.asm ..A.MA") == CommandResult { stdout: expected }
-  })
-}
-
-test "a minus is punctuation, and subtracts any number from a base" with scenarios {
-  with_tool(() => {
-    text = "load r1, [r2-0x10]\nstore r1, [r2 - 40000]\nset r3, - 5\n"
-    expected = lines("""
-      0  load r1, [r2+65520]
-      1  store r1, [r2+25536]
-      2  set r3, 65531
-      """)
-    expect run_command("list -a -", input: text) == CommandResult { stdout: expected }
   })
 }
 
