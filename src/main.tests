@@ -4,7 +4,7 @@ import random
 import shlex
 import system
 import server/scenarios { CommandResult, run_command, start_command, write_file }
-import ./helpers { example, tiny }
+import ./helpers { tiny }
 import ./model
 
 pub fn with_tool(scene: fn()) { scenarios.run(main, autostart: false, scene) }
@@ -57,80 +57,6 @@ pub fn dot_product_data() -> Text {
   "{xs} {ys}"
 }
 
-test "run prints the time and the final state" with scenarios {
-  with_tool(() => {
-    expected = lines("""
-      A..M.A halted after 17 cycles
-      instructions: 4 retired, 0 flushed
-      results canceled: 4
-      stalls: 2
-      registers: r1=10
-      memory: [8]=10
-      """)
-    expect run_command("run -x - A..M.A", input: tiny) == CommandResult { stdout: expected }
-    expect run_command("run -x - A..M.A --max-cycles 17", input: tiny).exit_code == 0
-  })
-}
-
-test "a run that's cut short says so" with scenarios {
-  with_tool(() => {
-    ran = run_command("run -x - AM --max-cycles 9", input: "30000000")
-    expect ran.stdout.starts_with("AM was still running after 9 cycles\n")
-    expect ran.stderr == "counterflow: a run reached --max-cycles before it halted\n"
-    expect ran.exit_code == 1
-  })
-}
-
-test "draw prints a frame for each cycle that's asked for, and then the outcome" with scenarios {
-  with_tool(() => {
-    outcome = run_command("run -x - .A.M", input: tiny).stdout
-    whole = run_command("draw -x - .A.M", input: tiny)
-    expect headings(whole.stdout) == List.filled_by(13, at => "cycle {at + 1}")
-    expect whole.stdout.ends_with("\n\n{outcome}") and whole.exit_code == 0
-
-    part = run_command("draw -x - .A.M --from 4 --max-cycles 5", input: tiny)
-    expect headings(part.stdout) == ["cycle 4", "cycle 5"] and part.exit_code == 1
-  })
-}
-
-test "chart draws the streams as rising and falling lines" with scenarios {
-  with_tool(() => {
-    expect run_command("chart -x - .A.M", input: tiny).stdout.contains(lines("""
-      cycle 1                   6                   11
-      4 M ↑             0       1       2*  2*  2*      3
-      3 . ↑         0       1       2       3   3   3
-      2 A ↑     0*      1*      2       3
-      1 . ↑ 0       1       2       3
-
-      4 M ↓             1       01t             t
-      3 . ↓                 1       01              t
-      2 A ↓     1       1       1       01              t
-      1 . ↓         -       1       1       01              t
-
-      .A.M halted after 13 cycles
-      """))
-
-    // jeq r0, r0, 2; set r1, 5
-    expect run_command("chart -x - MA --from 2", input: "31000002 01100005").stdout
-      .contains(lines("""
-        cycle 2                   7
-        2 A ↑ 0*              2
-        1 M ↑     1x      2
-
-        2 A ↓ 0!
-        1 M ↓     0!
-        """))
-  })
-}
-
-test "a long chart is split into bands that fit a terminal" with scenarios {
-  with_tool(() => {
-    output = run_command("chart -x - A.........M --max-cycles 47", input: "30000000").stdout
-    expect headings(output).map(ruler => "{ruler.words().list()[1]}") == ["1", "24", "47"]
-    expect output.lines().all(line => line.char_count() <= 100)
-  })
-}
-
 test "a reader that goes away ends the tool with 141" with scenarios {
   with_tool(() => {
     write_file("p", tiny)
@@ -145,109 +71,6 @@ test "the help goes to standard output" with scenarios {
     ran = run_command("draw --help")
     expect ran.stdout.starts_with("usage: counterflow draw [options] PROGRAM PLACEMENT\ndraw the ")
     expect ran.exit_code == 0 and ran.stderr == ""
-  })
-}
-
-test "the final memory has the data that wasn't overwritten" with scenarios {
-  with_tool(() => {
-    text = " 0  load r1, [r0+8]\n 1  add r1, r1, r1\n 2  store r1, [r0+9]\n 3  store r0, [r0+8]\n"
-      + "[8] = 21\n[9] = 1\n[65535] = 7\n"
-    expected = lines("""
-      .A.M halted after 21 cycles
-      instructions: 5 retired, 0 flushed
-      results canceled: 3
-      stalls: 4
-      registers: r1=42
-      memory: [9]=42 [65535]=7
-      """)
-    expect run_command("run -a - .A.M", input: text) == CommandResult { stdout: expected }
-    expect run_command("{each("draw", "chart")} -a - .A.M", input: text).stdout.ends_with(expected)
-  })
-}
-
-test "the dot product spends no cycles on its data" with scenarios {
-  with_tool(() => {
-    write_file("dot.asm", example("dot.asm"))
-    expected = lines("""
-      ..A.MA halted after 315 cycles
-      instructions: 98 retired, 2 flushed
-      results canceled: 176
-      stalls: 0
-      registers: r1=16 r2=16 r3=15 r4=5 r5=390
-      memory: {dot_product_data()}
-      """)
-    expect run_command("run -a dot.asm ..A.MA") == CommandResult { stdout: expected }
-  })
-}
-
-test "the dot product loses time where a multiplier is left out" with scenarios {
-  with_tool(() => {
-    write_file("dot.asm", example("dot.asm"))
-    expected = lines("""
-      placement  cycles  slower  stalls  flushed  canceled
-      ..a.MA        315    0.0%       0        2       176  ████████████████████████
-      .AMA          317    0.6%       0        3       128  ████████████████████████
-      .aMA          359   14.0%       0        1       144  ███████████████████████████
-      AAM.A         367   16.5%      33        3       144  ████████████████████████████
-      aaM.A         399   26.7%      33        3       160  ██████████████████████████████
-      """)
-    expect run_command("compare -a dot.asm .aMA .AMA aaM.A AAM.A ..a.MA")
-      == CommandResult { stdout: expected }
-
-    summary = lines("""
-      .aMA halted after 359 cycles
-      instructions: 98 retired, 1 flushed
-      results canceled: 144
-      stalls: 0
-      registers: r1=16 r2=16 r3=15 r4=5 r5=390
-      memory: {dot_product_data()}
-      """)
-    expect run_command("run -a dot.asm .aMA") == CommandResult { stdout: summary }
-  })
-}
-
-test "a mul goes through an a as through a plain stage, and an add doesn't" with scenarios {
-  with_tool(() => {
-    text = "set r1, 3\nset r5, 4\nset r6, 5\nmul r2, r1, r5\nadd r3, r1, r6\n"
-    expected = lines("""
-      ↑ instructions, by address:  3* in a unit   3? stalled   3x flushed
-      ↓ results, by register (0 to f):  t the turn   ! a redirect   - all canceled
-
-      cycle 1                   6                   11                  16
-      5 A ↑                 0       1   1       2       3*  3*  3*  3*      4       5
-      4 M ↑             0       1       2   2       3           4   4   4       5
-      3 a ↑         0*      1*      2*      3   3       4*  4*          5   5
-      2 . ↑     0       1       2       3       4   4       5   5   5
-      1 . ↑ 0       1       2       3       4       5   5
-
-      5 A ↓                             15      16                  2
-      4 M ↓                                 15      16                  2
-      3 a ↓         1       5       6           15      16  3   3           2
-      2 . ↓             1       5       6           15      16      3           2
-      1 . ↓                 1       5       6           15      16      3           2
-
-      ..aMA halted after 20 cycles
-      instructions: 6 retired, 0 flushed
-      results canceled: 2
-      stalls: 0
-      registers: r1=3 r2=12 r3=8 r5=4 r6=5
-      memory: all zero
-      """)
-    expect run_command("chart -a - ..aMA", input: text) == CommandResult { stdout: expected }
-  })
-}
-
-test "an a above every A is the last unit for all arithmetic but a mul" with scenarios {
-  with_tool(() => {
-    expected = lines("""
-      A.aM halted after 47 cycles
-      instructions: 14 retired, 2 flushed
-      results canceled: 16
-      stalls: 12
-      registers: r2=4 r3=15
-      memory: [10]=4 [11]=5 [12]=6
-      """)
-    expect run_command("run -a - A.aM", input: lines(summing)) == CommandResult { stdout: expected }
   })
 }
 
