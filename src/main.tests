@@ -9,6 +9,11 @@ pub fn refusal(message: Str) -> CommandResult {
   CommandResult { exit_code: 2, stderr: "counterflow: {message}\n" }
 }
 
+pub fn cut_short(stdout: Str) -> CommandResult {
+  stderr = "counterflow: a run reached --max-cycles before it halted\n"
+  CommandResult { exit_code: 1, stdout, stderr }
+}
+
 pub fn over_limit(amount: Str, limit: Str) -> CommandResult {
   refusal("the stages have {amount} arrangements, and --max-arrangements allows {limit}")
 }
@@ -41,6 +46,16 @@ pub const summing = """
   set r1, 3
   loop: addi r1, r1, -1
   load r2, [r1+xs]
+  add r3, r3, r2
+  jne r1, r0, loop
+  """
+
+pub const summing_squares = """
+  xs: [10] = 4, 5, 6
+  set r1, 3
+  loop: addi r1, r1, -1
+  load r2, [r1+xs]
+  mul r2, r2, r2
   add r3, r3, r2
   jne r1, r0, loop
   """

@@ -58,6 +58,8 @@ test "a program can't be in both hex and assembly" with scenarios {
     write_file("p", "")
     expect run_command("{each(every_command("p"))} {each("-a -x", "--hex --assembly")}")
       == refusal("--hex and --assembly can't be used together (see --help)")
+    expect run_command("run -x -a - AM")
+      == refusal("--hex and --assembly can't be used together (see --help)")
   })
 }
 

@@ -2,7 +2,7 @@
 
 import server/scenarios { CommandResult, run_command, write_file }
 import ../helpers { example, tiny }
-import ../main { lines, with_tool }
+import ../main { cut_short, lines, summing_squares, with_tool }
 
 test "compare lists the placements from fastest to slowest, with the times that run gives"
     with scenarios {
@@ -25,5 +25,21 @@ test "compare keeps the order of a tie, and puts a run that was cut short last" 
     rows = ran.stdout.lines()[1..].map(row => row.words().list()[..3].join(" "))
     expect rows == ["MA 13 0.0%", "AM 13 0.0%", "A..M.A >13 ?"]
     expect ran.exit_code == 1
+  })
+}
+
+test "a run that halts in the last cycle allowed isn't cut short" with scenarios {
+  with_tool(() => {
+    expected = lines("""
+      placement  cycles  slower  stalls  flushed  canceled
+      .aMA           55    0.0%       0        1        25  █████████████████████████████
+      .aAM           57    3.6%       6        1        20  ██████████████████████████████
+      aMA.          >57       ?       6        0        21  ██████████████████████████████
+      .AMa          >57       ?       6        3        26  ██████████████████████████████
+      """)
+    expect run_command(
+      "compare -a - aMA. .aAM .AMa .aMA --max-cycles 57",
+      input: lines(summing_squares),
+    ) == cut_short(expected)
   })
 }

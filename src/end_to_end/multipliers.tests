@@ -30,6 +30,14 @@ test "the dot product loses time where a multiplier is left out" with scenarios 
   })
 }
 
+test "the dot product can also save time where a multiplier is left out" with scenarios {
+  with_tool(() => {
+    write_file("dot.asm", example("dot.asm"))
+    expect run_command("run -a dot.asm MAA.A").stdout.starts_with("MAA.A halted after 493 cycles")
+    expect run_command("run -a dot.asm MAa.A").stdout.starts_with("MAa.A halted after 475 cycles")
+  })
+}
+
 test "a mul goes through an a as through a plain stage, and an add doesn't" with scenarios {
   with_tool(() => {
     text = "set r1, 3\nset r5, 4\nset r6, 5\nmul r2, r1, r5\nadd r3, r1, r6\n"

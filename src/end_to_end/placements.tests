@@ -88,3 +88,10 @@ test "a mistyped option isn't taken for a bad placement" with scenarios {
       == refusal("--max-cycles must be at least 1 (see --help)")
   })
 }
+
+test "a bad placement is reported before a bad value of its command's options" with scenarios {
+  with_tool(() => {
+    line = each("draw p aM --from 0", "rank --top 9223372036854775808 p aM", "run -x -a p aM")
+    expect run_command(line) == bad_placement("PLACEMENT", `"aM"`)
+  })
+}

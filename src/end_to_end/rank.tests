@@ -3,7 +3,7 @@
 import random
 import server/scenarios { CommandResult, run_command, start_command, write_file }
 import ../helpers { example, tiny }
-import ../main { every_command, lines, over_limit, summing, with_tool }
+import ../main { cut_short, every_command, lines, over_limit, summing, summing_squares, with_tool }
 import ../model
 
 test "rank lists the fastest arrangements and the slowest" with scenarios {
@@ -102,6 +102,23 @@ test "rank doesn't call an arrangement the slowest if it was cut short" with sce
     expect rows[3] == "These are the fastest 1 of 60 arrangements, and 1 that was cut short."
     expect run_command("rank -x p AAM... --top 2 --max-cycles 100").stdout
       .ends_with("These are 3 of 60 arrangements, which were all cut short.\n")
+  })
+}
+
+test "rank fills --top with arrangements that were cut short" with scenarios {
+  with_tool(() => {
+    expected = lines("""
+      placement  cycles  slower  stalls  flushed  canceled
+      .aMA           55    0.0%       0        1        25  █████████████████████████████
+      a.AM           55    0.0%       6        0        19  █████████████████████████████
+      .aAM           57    3.6%       6        1        20  ██████████████████████████████
+      .AMa          >57       ?       6        3        26  ██████████████████████████████
+      .AaM          >57       ?      12        2        22  ██████████████████████████████
+      aMA.          >57       ?       6        0        21  ██████████████████████████████
+      These are the fastest 3 of 24 arrangements, and 3 that were cut short.
+      """)
+    expect run_command("rank -a - AaM. --top 5 --max-cycles 57", input: lines(summing_squares))
+      == cut_short(expected)
   })
 }
 

@@ -97,6 +97,21 @@ test "in raw bytes, a carriage return and a line feed are data" with scenarios {
   })
 }
 
+test "in raw bytes, a # and a space are data too" with scenarios {
+  with_tool(() => {
+    expected = lines("""
+      .A.M halted after 13 cycles
+      instructions: 4 retired, 0 flushed
+      results canceled: 2
+      stalls: 0
+      registers: r1=3338 r2=12330
+      memory: [5933]=12330
+      """)
+    expect run_command("run - .A.M", input: "\u{1}\u{10}\r\n\u{2}!# !!\n#")
+      == CommandResult { stdout: expected }
+  })
+}
+
 test "hex may begin with a byte-order mark" with scenarios {
   with_tool(() => {
     expected = lines("""
