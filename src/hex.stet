@@ -2,73 +2,57 @@
 
 must only panic explicitly
 
+import ./lines { Position, is_heeded, last_line }
+
 pub data BadHex { line_number: Int }
 
 pub BadHex is Shown {
   fn text(self) -> Text { "line {@line_number}: expected pairs of hex digits" }
 }
 
-// Spaces may come between bytes but not inside one, and `#` starts a comment. There's no limit to
-// either, so the text is read a character at a time, and none of it is kept.
+// Spaces may come between bytes but not inside one. A line has no limit on its length, so the text
+// is read a character at a time, and none of it is kept.
 pub type Decoder {
-  line_number: Int = 1,
-  place: Place = :between_bytes,
-  text: ProofOnly<List<u8>> = proof_only([]),  // all that has been read
+  position: Position = Position.start(),
+  high: Digit? = none,  // This is the first digit of a byte that's half read.
 }
-  claim @line_number == 1 + count_line_endings(@text)
-  claim (@place is :after_carriage_return) == (@text.last() == '\r')
+  // No byte runs on into a comment, or past the end of its line.
+  claim if @high is not none {
+    not last_line(@position.text).is_empty() and not last_line(@position.text).has('#')
+  }
 
-  // A comment hides the rest of its own line, and nothing else.
-  claim (@place is :in_comment) == last_line(@text).has('#')
-
-// A line ends at a line feed, at a carriage return, or at the pair, which counts once.
-pub spec fn count_line_endings(text: [u8]) -> Int {
-  last = text.last() else return 0
-  before = text[..text.size - 1]
-  is_new = last == '\r' or (last == '\n' and before.last() != '\r')
-  count_line_endings(before) + if is_new { 1 } else { 0 }
-}
-
-pub spec fn last_line(text: [u8]) -> [u8] {
-  last = text.last() else return []
-  if last is '\r' | '\n' { [] } else { last_line(text[..text.size - 1]) + [last] }
-}
-
-type Place = between_bytes | after_carriage_return | after_digit(Digit) | in_comment
 type Digit = Int where 0 <= it < 16
 
 pub fn Decoder.new() -> Decoder { Decoder {} }
 
 // Returns the byte that this character completes.
 pub fn Decoder.read(edit self, character: u8) -> u8? {
-  claim if succeeds { @text == old @text + [character] }
+  claim if succeeds { @position.text == old @position.text + [character] }
 
-  var completed: u8? = none
-  match @place {
-    :in_comment if character is not '\n' | '\r' => {}
-    :after_digit(high) => {
-      completed = u8(16 * high + @digit_of(character))
-      @place = :between_bytes
-    }
-    :after_carriage_return if character == '\n' => @place = :between_bytes
-    _ if character is '\n' | '\r' => {
-      @line_number += 1
-      @place = if character == '\r' { :after_carriage_return } else { :between_bytes }
-    }
-    _ if character == '#' => @place = :in_comment
-    _ if character.is_space() => @place = :between_bytes
-    _ => @place = :after_digit(@digit_of(character))
+  // A comment has no bytes and no mistakes, and every digit outside one is half of a byte.
+  claim if not is_heeded(old @position.text, character) {
+    succeeds and result is none and @high is none
+  } else if character.to_digit(16) is not none {
+    succeeds and (result is none) == (@high is not none)
   }
 
-  @text = proof_only(@text + [character])
-  completed
+  if @high is some(high) {
+    byte = u8(16 * high + @digit_of(character))
+    @high = none
+    _ = @position.advance(character)
+    return byte
+  }
+
+  role = @position.advance(character)
+  if role is :code and not character.is_space() { @high = @digit_of(character) }
+  none
 }
 
 fn Decoder.digit_of(self, character: u8) -> Digit {
-  character.to_digit(16) else fail BadHex { line_number: @line_number }
+  character.to_digit(16) else fail BadHex { line_number: @position.line_number }
 }
 
 // The text may not end in the middle of a byte.
 pub fn Decoder.finish(self) {
-  if @place is :after_digit(_) { fail BadHex { line_number: @line_number } }
+  if @high is not none { fail BadHex { line_number: @position.line_number } }
 }
