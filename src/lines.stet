@@ -1,7 +1,21 @@
-// How a text is split into lines, and which of its characters are comments. Hex and assembly both
-// go by this.
+// Where a text begins, how it's split into lines, and which of its characters are comments. Hex and
+// assembly both go by this.
 
 must only panic explicitly
+
+import io
+
+const byte_order_mark = "\u{feff}"
+
+// Some editors begin a text with a byte-order mark. This only waits for another byte while the ones
+// so far could begin a mark, so that a mistake is still refused at once.
+pub fn skip_byte_order_mark(edit reader: io.Reader) {
+  for at, byte in byte_order_mark.bytes {
+    if reader.fill(at + 1) <= at or reader.buffered()[at] != byte { return }
+  }
+
+  reader.skip(byte_order_mark.size)
+}
 
 // What a character is to its line. A line's code is what comes before its comment or its ending.
 pub type Role =
@@ -48,25 +62,24 @@ pub fn Position.advance(edit self, character: u8) -> Role {
   claim (result is not :ignored) == is_heeded(old @text, character)
   claim result is :ignored or (result is :end_of_code) == (character is '\n' | '\r' | '#')
 
-  var role: Role = :ignored
-  match @place {
-    :in_comment if character is not '\n' | '\r' => {}
-    :after_carriage_return if character == '\n' => @place = :in_code
-    _ if character is '\n' | '\r' => {
-      if @place is not :in_comment { role = :end_of_code }
-      @line_number += 1
+  @text = proof_only(@text + [character])
+  if @place is :in_comment and character is not '\n' | '\r' { return :ignored }
+
+  before = @place
+  match character {
+    '\n' | '\r' => {
       @place = if character == '\r' { :after_carriage_return } else { :in_code }
+      if before is :after_carriage_return and character == '\n' { return :ignored }
+      @line_number += 1
+      if before is :in_comment { :ignored } else { :end_of_code }
     }
-    _ if character == '#' => {
-      role = :end_of_code
+    '#' => {
       @place = :in_comment
+      :end_of_code
     }
-    _ => {
-      role = :code
+    else => {
       @place = :in_code
+      :code
     }
   }
-
-  @text = proof_only(@text + [character])
-  role
 }

@@ -1,18 +1,16 @@
-// The `counterflow` command. This is the only module that reads or prints.
+// The `counterflow` command. This is the only module that prints.
 
 import cli
 import io
 import system
-import ./assembler { Assembler }
 import ./chart { Chart }
 import ./comparison
 import ./count { Count }
 import ./frames
-import ./hex
+import ./input
 import ./placement { Placement }
 import ./program { Program }
 import ./run { Run }
-import ./source { Splitter }
 import ./syntax
 
 // Emulates a counterflow pipeline, in which instructions climb while results descend.
@@ -24,6 +22,10 @@ data Options {
   max_cycles: Positive?,  // stop a run that hasn't halted after N cycles
   command: Command,
 } where not (hex and assembly), "--hex and --assembly can't be used together"
+
+fn Options.format(self) -> input.Format {
+  if @assembly { :assembly } else if @hex { :hex } else { :bytes }
+}
 
 type Positive = Count where it >= 1
 
@@ -68,53 +70,8 @@ table Failure | exit_code: u8 {
 
 type Stopped { failure: Failure, message: Text }
 
-const byte_order_mark = "\u{feff}"
-
-// Some editors begin a text with a byte-order mark, which this skips. It only waits for another
-// byte while the ones so far could begin a mark, so that a mistake is still refused at once.
-fn open_program(file: cli.FileOrDash, is_text: Bool) -> io.Reader {
-  var input = io.reader_or_stdin(file.path())
-  if not is_text { return input }
-
-  for at, byte in byte_order_mark.bytes {
-    if input.fill(at + 1) <= at or input.buffered()[at] != byte { return input }
-  }
-
-  input.skip(byte_order_mark.size)
-  input
-}
-
-// The input may never end, so this stops as soon as it has more bytes than any program.
-fn read_bytes(file: cli.FileOrDash, is_hex: Bool) -> List<u8> {
-  var decoder = hex.Decoder.new(), bytes = List<u8>()
-  for chunk in open_program(file, is_text: is_hex) {
-    for next in chunk {
-      bytes.push(if is_hex { decoder.read(next) else continue } else { next })
-      if bytes.size > program.max_bytes { return bytes }
-    }
-  }
-
-  decoder.finish()
-  bytes
-}
-
-// This stops at the first mistake, for the same reason.
-fn read_assembly(file: cli.FileOrDash) -> Program {
-  var splitter = Splitter.new(), assembled = Assembler.new()
-  for chunk in open_program(file, is_text: true) {
-    for next in chunk {
-      if splitter.read(next) is some(line) { assembled.read(line) }
-    }
-  }
-
-  assembled.read(splitter.finish())
-  assembled.finish()
-}
-
 fn read_program(file: cli.FileOrDash, options: Options) -> Program {
-  {
-    if options.assembly { read_assembly(file) } else { program.load(read_bytes(file, options.hex)) }
-  } catch e {
+  input.read_program(file, options.format()) catch e {
     fail Stopped { failure: :bad_input, message: "{e}" }
   }
 }
