@@ -3,11 +3,10 @@
 import cli
 import io
 import system
-import ./chart { Chart }
 import ./comparison
 import ./count { Count }
-import ./frames
 import ./input
+import ./picture { Style }
 import ./placement { Placement }
 import ./program { Program }
 import ./run { Run }
@@ -26,6 +25,8 @@ data Options {
 fn Options.format(self) -> input.Format {
   if @assembly { :assembly } else if @hex { :hex } else { :bytes }
 }
+
+fn Options.cycle_limit(self) -> Int? { @max_cycles.map(limit => Int(limit)) }
 
 type Positive = Count where it >= 1
 
@@ -103,31 +104,19 @@ fn check_arrangements(stages: Placement, limit: Int) {
   }
 }
 
-// Runs to the end, past whatever has been drawn, and prints the outcome.
-fn conclude(edit current: Run) {
+// Runs the program on one placement, draws it if there's a style, and prints the outcome.
+fn run_once(
+  options: Options,
+  file: cli.FileOrDash,
+  placement: Placement,
+  drawing: (Style, Window)?,
+) {
+  loaded = read_program(file, options)
+  var current = Run.new(loaded, placement, options.cycle_limit())
+  if drawing is some((style, window)) { picture.draw(edit current, style, Int(window.from), print) }
   current.finish()
   print(current.summary())
   check_halted(current.machine.is_halted)
-}
-
-fn draw_frames(loaded: Program, edit current: Run, window: Window) {
-  layout = frames.Layout.new(loaded)
-  while not current.is_over() {
-    events = current.step()
-    if current.machine.cycle >= Int(window.from) { print(layout.frame(current.machine, events)) }
-  }
-}
-
-fn draw_chart(loaded: Program, edit current: Run, window: Window) {
-  var picture = Chart.new(loaded, current.machine.pipeline.placement)
-  print("{chart.legend}\n\n")
-  while not current.is_over() {
-    events = current.step()
-    if current.machine.cycle >= Int(window.from) { picture.add(current.machine, events) }
-    if picture.is_full() { print(picture.take_band()) }
-  }
-
-  print(picture.take_band())
 }
 
 fn perform(options: Options) {
@@ -143,26 +132,12 @@ fn perform(options: Options) {
       and limit == Int(search.max_arrangements)
   }
 
-  max_cycles = options.max_cycles.map(limit => Int(limit))
+  max_cycles = options.cycle_limit()
   match options.command {
     :list(file) => print(read_program(file, options).listing())
-    :run(file, placement) => {
-      loaded = read_program(file, options)
-      var current = Run.new(loaded, placement, max_cycles)
-      conclude(edit current)
-    }
-    :draw(file, placement, window) => {
-      loaded = read_program(file, options)
-      var current = Run.new(loaded, placement, max_cycles)
-      draw_frames(loaded, edit current, window)
-      conclude(edit current)
-    }
-    :chart(file, placement, window) => {
-      loaded = read_program(file, options)
-      var current = Run.new(loaded, placement, max_cycles)
-      draw_chart(loaded, edit current, window)
-      conclude(edit current)
-    }
+    :run(file, placement) => run_once(options, file, placement, none)
+    :draw(file, placement, window) => run_once(options, file, placement, (:frames, window))
+    :chart(file, placement, window) => run_once(options, file, placement, (:chart, window))
     :compare(file, placements) => {
       timings = comparison.compare(read_program(file, options), placements, max_cycles)
       print(comparison.format(timings))
