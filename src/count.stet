@@ -11,12 +11,6 @@ fn parse(text: Str) -> Int {
   number
 }
 
-// It's a number, but no Int can hold it.
-pub fn is_too_large(text: Str) -> Bool {
-  _ = parse(text) catch e { return e is :too_large }
-  false
-}
-
 pub Count is Shown {
   fn text(self) -> Text { "{Int(self)}" }
 }
@@ -31,6 +25,15 @@ pub Count is FromText {
 
     Count(parse(text) catch _ { return none })
   }
+}
+
+// Says why `read` refuses this text.
+pub fn Count.complaint(text: Str) -> Text {
+  _ = parse(text) catch e {
+    if e is :too_large { return "is out of range" }
+  }
+
+  Count.misfit
 }
 
 // Any count that's printed, with its commas or without, reads back as that number.

@@ -3,64 +3,13 @@
 import cli
 import io
 import system
+import ./command_line { Options, Window }
 import ./comparison
-import ./count { Count }
 import ./input
 import ./picture { Style }
 import ./placement { Placement }
 import ./program { Program }
 import ./run { Run }
-import ./syntax
-
-// Emulates a counterflow pipeline, in which instructions climb while results descend.
-// A placement has a letter for each stage, from the bottom up, as in A..M.A: A is an arithmetic
-// unit, a is one with no multiplier, M is a memory unit, and a dot is a plain stage.
-data Options {
-  hex: Bool,              // the program is written in hex, with # before a comment
-  assembly: Bool,         // the program is written in assembly, with labels and data
-  max_cycles: Positive?,  // stop a run that hasn't halted after N cycles
-  command: Command,
-} where not (hex and assembly), "--hex and --assembly can't be used together"
-
-fn Options.format(self) -> input.Format {
-  if @assembly { :assembly } else if @hex { :hex } else { :bytes }
-}
-
-fn Options.cycle_limit(self) -> Int? { @max_cycles.map(limit => Int(limit)) }
-
-type Positive = Count where it >= 1
-
-type Command =
-  | list(program: cli.FileOrDash)                       // print a program's instructions
-  | run(program: cli.FileOrDash, placement: Placement)  // print the time and the final state
-  // draw the pipeline after each cycle
-  | draw(program: cli.FileOrDash, placement: Placement, Window)
-  // draw the cycles side by side
-  | chart(program: cli.FileOrDash, placement: Placement, Window)
-  | compare(program: cli.FileOrDash, placements: Placements)  // time each placement
-  // time every arrangement of a placement's stages
-  | rank(program: cli.FileOrDash, placement: Placement, Search)
-
-type Placements = List<Placement> where it.size > 0
-
-data Window {
-  from: Positive = 1,  // start drawing at cycle N
-}
-
-data Search {
-  top: Positive = 10,                       // list the N fastest
-  max_arrangements: Positive = 10_000_000,  // refuse if there are more than N arrangements
-}
-
-Options is cli.Cli {
-  hex as "-x --hex",
-  assembly as "-a --assembly",
-  max_cycles as "--max-cycles N",
-  command as "COMMAND"
-}
-
-Window is cli.Cli { from as "--from N" }
-Search is cli.Cli { top as "--top N", max_arrangements as "--max-arrangements N" }
 
 table Failure | exit_code: u8 {
   unfinished  | 1
@@ -154,25 +103,9 @@ fn perform(options: Options) {
   }
 }
 
-// When one of our types can't read an argument, the library says neither which it was nor why.
-fn explain(take e: cli.Error) -> cli.Error {
-  if e.reason is not :invalid { return e }
-  at = e.position else return e
-  typed = system.raw_name_bytes(Env.args()[at]).utf8_lossy()
-  problem: Text = if Str(e.name).starts_with("PLACEMENT") {
-    "{Placement.misfit}, but found {syntax.quote(typed)}"
-  } else if count.is_too_large(typed.trim_prefix("{e.name}=")) {
-    "is out of range"
-  } else {
-    return e
-  }
-
-  cli.invalid("counterflow", system.unquoted_line("{e.name} {problem}"))
-}
-
 fn obey_command_line() -> u8 {
-  options = cli.read<Options>("counterflow", prints_help: false) catch e {
-    if e.reason is not :help { return cli.report(explain(e)) }
+  options = command_line.read_options() catch e {
+    if e.reason is not :help { return cli.report(e) }
 
     // The library would print this too, but with the wrong exit code if it was lost.
     print(e.help.map(line => "{line}\n").join(""))

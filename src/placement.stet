@@ -6,6 +6,7 @@ must only panic explicitly
 
 import ./instruction { Job }
 import ./orders { count_orders, orders_of }
+import ./quoting { quote }
 import ./site { Site, Unit, is_able }
 
 pub type Placement { pub readonly sites: List<Site> }
@@ -113,3 +114,6 @@ pub Placement is FromText {
     Placement.of(units)
   }
 }
+
+// Says why `read` refuses this text.
+pub fn Placement.complaint(text: Str) -> Text { "{Placement.misfit}, but found {quote(text)}" }

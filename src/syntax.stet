@@ -4,6 +4,7 @@ must only panic explicitly
 
 import scan
 import ./instruction { Instruction, Opcode, Register, Word }
+import ./quoting { quote }
 
 pub data Parsed { label: Text?, statement: Statement }
 
@@ -23,12 +24,6 @@ pub Unexpected is Shown {
     found = if @found.is_empty() { "nothing" } else { quote(@found) }
     "expected {@wanted}, but found {found}"
   }
-}
-
-// Editors slip in byte-order marks and no-break spaces, which a terminal wouldn't show.
-pub fn quote(text: Str) -> Text {
-  visible = text.replace("\u{feff}", `\u{feff}`).replace("\u{a0}", `\u{a0}`)
-  "\"{visible}\""
 }
 
 pub fn parse(code: Str) -> Parsed {
