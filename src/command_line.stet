@@ -2,8 +2,8 @@
 
 import cli
 import system
-import ./count { Count }
 import ./input
+import ./option_number { OptionNumber }
 import ./placement { Placement }
 
 // Emulates a counterflow pipeline, in which instructions climb while results descend.
@@ -22,7 +22,7 @@ pub fn Options.format(self) -> input.Format {
 
 pub fn Options.cycle_limit(self) -> Int? { @max_cycles.map(limit => Int(limit)) }
 
-pub type Positive = Count where it >= 1
+pub type Positive = OptionNumber where it >= 1
 
 pub type Command =
   | list(program: cli.FileOrDash)                       // print a program's instructions
@@ -69,8 +69,8 @@ fn with_complaint(take e: cli.Error) -> cli.Error {
   typed = system.raw_name_bytes(Env.args()[at]).utf8_lossy()
   complaint = if "{e}".contains(Placement.misfit) {
     Placement.complaint(typed)
-  } else if "{e}".contains(Count.misfit) {
-    Count.complaint(typed.trim_prefix("{e.name}="))
+  } else if "{e}".contains(OptionNumber.misfit) {
+    OptionNumber.complaint(typed.trim_prefix("{e.name}="))
   } else {
     return e
   }

@@ -1,8 +1,8 @@
-// A count that's given on the command line. It may have commas, as the program's own counts do.
+// The number that an option takes. It may have commas, as the counts that the program prints do.
 
 must not panic
 
-pub type Count = distinct Int
+pub type OptionNumber = distinct Int
 
 // The only commas allowed are those that the number would be printed with.
 fn parse(text: Str) -> Int {
@@ -11,36 +11,36 @@ fn parse(text: Str) -> Int {
   number
 }
 
-pub Count is Shown {
+pub OptionNumber is Shown {
   fn text(self) -> Text { "{Int(self)}" }
 }
 
-pub Count is FromText {
+pub OptionNumber is FromText {
   misfit = "has to be an integer"
 
-  fn read(text: Str) -> Count? {
+  fn read(text: Str) -> OptionNumber? {
     claim if result is some(count) and text.has(',') {
       count >= 1 and text == Int(count).with_commas()
     }
 
-    Count(parse(text) catch _ { return none })
+    OptionNumber(parse(text) catch _ { return none })
   }
 }
 
 // Says why `read` refuses this text.
-pub fn Count.complaint(text: Str) -> Text {
+pub fn OptionNumber.complaint(text: Str) -> Text {
   _ = parse(text) catch e {
     if e is :too_large { return "is out of range" }
   }
 
-  Count.misfit
+  OptionNumber.misfit
 }
 
 // Any count that's printed, with its commas or without, reads back as that number.
 pub proof fn reads_back(count: Int) {
   require 1 <= count <= Int.max_value()
-  claim Count.read(count.with_commas()) == Count(count)
-  claim Count.read("{count}") == Count(count)
+  claim OptionNumber.read(count.with_commas()) == OptionNumber(count)
+  claim OptionNumber.read("{count}") == OptionNumber(count)
 
   decimal_without_commas(count)
 }

@@ -14,7 +14,7 @@ test "of all short texts, a comma is allowed just where it groups the thousands"
     for text in texts {
       is_allowed = not text.has(',') or is_well_grouped(text)
       expected = if is_allowed { text.replace(",", "").to_int() } else { none }
-      expect Count.read(text).map(count => Int(count)) == expected
+      expect OptionNumber.read(text).map(count => Int(count)) == expected
     }
   }
 }
