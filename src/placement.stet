@@ -26,28 +26,23 @@ pub fn Placement.of(units: [Unit?]) -> Placement? {
   claim (result is not none) == (units.has(Unit.arithmetic) and units.has(Unit.memory))
   claim if result is some(placed) { placed.sites.map(site => site.unit) == units }
 
-  last_arithmetic = try units.find_last_where(unit => is_able(unit, :arithmetic))
-  last_multiplier = try units.find_last_where(unit => is_able(unit, :multiplication))
-  last_memory = try units.find_last_where(unit => is_able(unit, :memory))
-  sites = List.filled_by(units.size, at => Site {
-    unit: units[at],
-    last_for: [at == last_arithmetic, at == last_multiplier, at == last_memory],
-  })
+  var sites = units.map(unit => Site.new(unit))
+  for job in Job.all {
+    last = try units.find_last_where(unit => is_able(unit, job))
+    sites[last].make_last_for(job)
+  }
 
   Placement { sites }
 }
 
-table letter(unit: Unit?) -> Str {
-  some(:arithmetic) => "A"
-  some(:basic)      => "a"
-  some(:memory)     => "M"
-  none              => "."
-}
+const plain_letter: u8 = '.'
+
+fn letter_of(site: Site) -> u8 { site.unit?.letter else plain_letter }
 
 // Returns a label of the same width for each stage, such as "3 M". People count stages from 1.
 pub fn Placement.stage_labels(self) -> List<Text> {
   width = "{@sites.size}".size
-  List.filled_by(@sites.size, at => "{"{at + 1}".pad_start(width)} {letter(@sites[at].unit)}")
+  List.filled_by(@sites.size, at => "{"{at + 1}".pad_start(width)} {Char(letter_of(@sites[at]))}")
 }
 
 pub spec fn Placement.orders(self) -> Int { orders_of(@sites.map(site => site.unit)) }
@@ -93,7 +88,11 @@ fn next_permutation(take letters: List<u8>) -> List<u8>? {
 }
 
 pub Placement is Shown {
-  fn text(self) -> Text { @sites.map(site => letter(site.unit)).join("") }
+  fn text(self) -> Text {
+    var letters = ""
+    for site in @sites { letters.push(letter_of(site)) }
+    letters
+  }
 }
 
 pub Placement is FromText {
@@ -101,14 +100,10 @@ pub Placement is FromText {
 
   fn read(text: Str) -> Placement? {
     var units = List<Unit?>()
-    for byte in text.bytes {
-      match byte {
-        'A' => units.push(:arithmetic)
-        'a' => units.push(:basic)
-        'M' => units.push(:memory)
-        '.' => units.push(none)
-        else => return none
-      }
+    for letter in text.bytes {
+      unit = Unit.all.first_where(known => known.letter == letter)
+      if unit is none and letter != plain_letter { return none }
+      units.push(unit)
     }
 
     Placement.of(units)

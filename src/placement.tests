@@ -11,7 +11,7 @@ test "a placement prints as it was written" {
 
 test "only the highest unit of each kind is the last" {
   placement = placed("AM.AMA.")
-  expect placement.sites.map(site => site.last_for.has(true))
+  expect placement.sites.map(site => Job.all.any(job => site.is_last_for(job)))
     == [false, false, false, false, true, true, false]
 }
 

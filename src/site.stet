@@ -4,14 +4,21 @@ must not panic
 
 import ./instruction { Job }
 
-// A basic unit is an arithmetic unit with no multiplier.
-pub type Unit = arithmetic | basic | memory
+// A basic unit is an arithmetic unit with no multiplier. `letter` stands for it in a placement.
+pub table Unit | letter: u8 {
+  arithmetic   | 'A'
+  basic        | 'a'
+  memory       | 'M'
+}
 
 // All that a stage knows about the placement.
-pub data Site {
-  unit: Unit?,
-  last_for: [Bool; 3],  // For each Job in turn, whether this is the highest unit that can do it.
+pub type Site {
+  pub readonly unit: Unit?,
+  // For each job, whether this is the highest unit that can do it.
+  last_for: [Bool; Job.all.size] = [false; Job.all.size],
 }
+
+pub fn Site.new(unit: Unit?) -> Site { Site { unit } }
 
 pub table is_able(unit: Unit?, job: Job?) -> Bool {
   some(:arithmetic) | some(:arithmetic)     => true
@@ -31,5 +38,7 @@ pub fn Site.can_do(self, job: Job?) -> Bool {
 
   is_able(@unit, job)
 }
+
+pub fn Site.make_last_for(edit self, job: Job) { @last_for[Int(job)] = true }
 
 pub fn Site.is_last_for(self, job: Job?) -> Bool { job is some(needed) and @last_for[Int(needed)] }

@@ -1,3 +1,4 @@
+import ./helpers { placed }
 import ./instruction { Address, Register, Word, decode }
 
 const add_r1_r2_r3: u32 = 0x10_12_0003
@@ -60,9 +61,10 @@ test "a redirect flushes the instruction, which leaves the results alone" {
   expect meeting(fetched(add_r1_r1_r1), packet) == Stage { packet }
 }
 
-const early_adder = Site { unit: :arithmetic, last_for: [false, false, false] }
-const last_adder = Site { unit: :arithmetic, last_for: [true, true, false] }
-const last_memory = Site { unit: :memory, last_for: [false, false, true] }
+const early_adder = placed("AMAM").sites[0]
+const early_memory = placed("AMAM").sites[1]
+const last_adder = placed("AMAM").sites[2]
+const last_memory = placed("AMAM").sites[3]
 
 // Works for a cycle, with 99 in word 10 of memory.
 fn Stage.events_of_work(edit self, site: Site) -> List<Event> {
@@ -87,7 +89,7 @@ test "a load waits for the turn, works for three cycles, and gives the turn back
   stage.accept_packet(Packet { has_turn: true }, _ => {})
   for _ in 0..2 {
     expect stage.events_of_work(last_memory) == [:worked]
-    expect not stage.signals(Site { ..last_memory, last_for: [false; 3] }).offers_flight
+    expect not stage.signals(early_memory).offers_flight
   }
 
   expect stage.events_of_work(last_memory) is [:executed(_)]
