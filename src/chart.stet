@@ -25,9 +25,9 @@ pub type Chart {
   band: List<Column> = [],
 }
 
-pub fn Chart.new(program: Program, units: Placement) -> Chart {
+pub fn Chart.new(program: Program, placement: Placement) -> Chart {
   // A cell holds an address and a mark, or three signs for a packet, and then a space.
-  Chart { labels: units.stage_labels(), cell_width: max(program.address_width() + 1, 3) + 1 }
+  Chart { labels: placement.stage_labels(), cell_width: max(program.address_width() + 1, 3) + 1 }
 }
 
 // `events` are those of the cycle that `machine` has just run.

@@ -1,6 +1,7 @@
 // Times one program on several placements.
 
 import parallel
+import ./arrangements
 import ./placement { Placement }
 import ./program { Program }
 import ./run { Run, Tally }
@@ -40,7 +41,7 @@ pub fn rank(
 ) -> Ranking {
   require top >= 1, batch_size >= 1
 
-  var remaining = stages.arrangements(), ranking = Ranking { tried: 0, timings: [] }
+  var remaining = arrangements.of(stages), ranking = Ranking { tried: 0, timings: [] }
   loop {
     var batch = List<Placement>()
     while batch.size < batch_size and remaining.next() is some(placement) { batch.push(placement) }

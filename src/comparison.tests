@@ -8,7 +8,7 @@ test "ranking in batches keeps what sorting everything would" {
   // set r1, 5; add r1, r1, r1; store r1, [r0+8]; load r2, [r0+8]; mul r2, r2, r1
   loaded = program.load(hex.parse("01100005 10110001 21100008 20200008 12220001"))
   stages = placed("AAAAMMM....")
-  everything = compare(loaded, stages.arrangements().list(), none)
+  everything = compare(loaded, arrangements.of(stages).list(), none)
   expect everything.size > 2 * usual_batch_size
 
   expected = everything[..3] + everything.last_items(1)
@@ -19,12 +19,12 @@ test "any --top keeps the first rows of the whole ranking, and its last" (seed: 
   var rng = random.new(seed)
   loaded = program.load(model.random_loop(edit rng, 1))
   stages = placed(model.random_placement(edit rng, 6))
-  arrangements = stages.arrangements().list()
-  one_time = time(loaded, arrangements[rng.below(arrangements.size)], none).cycles
+  placements = arrangements.of(stages).list()
+  one_time = time(loaded, placements[rng.below(placements.size)], none).cycles
   limit = [none, some(one_time)][rng.below(2)]
 
   // Ties go by their letters' bytes.
-  everything = arrangements
+  everything = placements
     .map(placement => time(loaded, placement, limit))
     .sorted_by(timing => (timing.cycles, not timing.is_halted, timing.placement.text()))
   count = everything.size
@@ -39,7 +39,7 @@ test "whatever the limit, the caption says just what runs with no limit bear out
   var rng = random.new(seed)
   loaded = program.load(model.random_loop(edit rng, 2))
   stages = placed(model.random_placement(edit rng, 5))
-  truth = compare(loaded, stages.arrangements().list(), none)
+  truth = compare(loaded, arrangements.of(stages).list(), none)
   top = 1 + rng.below(5)
   limit = truth[rng.below(truth.size)].cycles - rng.below(2)
   ranking = rank(loaded, stages, top, limit)

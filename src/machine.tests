@@ -1,4 +1,5 @@
 import random
+import ./arrangements
 import ./flight { Binding }
 import ./helpers { example, placed }
 import ./hex
@@ -247,7 +248,7 @@ test "the examples do what the plain machine does, on every placement of five st
 test "a store behind a slow branch waits to learn that it's on a wrong path" {
   // set r1, 7; mul r2, r1, r1; mul r2, r2, r2; jne r2, r0, 5; store r1, [r0+0]; halt
   code = hex.parse("01100007 12210001 12220002 32200005 21100000 00000000")
-  for arrangement in placed("AAM.....").arrangements() {
+  for arrangement in arrangements.of(placed("AAM.....")) {
     expect_same_as_model(code, arrangement.text())
   }
 }

@@ -3,6 +3,7 @@
 import cli
 import io
 import system
+import ./arrangements { arrangement_count }
 import ./command_line { Options, Window }
 import ./comparison
 import ./input
@@ -40,9 +41,9 @@ fn check_halted(is_halted: Bool) {
 }
 
 fn check_arrangements(stages: Placement, limit: Int) {
-  claim fails == (stages.orders() > limit)
+  claim fails == (arrangement_count(stages) > limit)
 
-  count = stages.count_arrangements()
+  count = arrangements.count(stages)
   if count is some(known) and known <= limit { return }
 
   amount = count?.with_commas() else "too many"
@@ -71,7 +72,8 @@ fn run_once(
 fn perform(options: Options) {
   // No ranking starts that has more arrangements than the command line allows.
   claim before comparison.rank(_, ranked, _, _, _) {
-    options.command is :rank(_, _, search) and ranked.orders() <= Int(search.max_arrangements)
+    options.command is :rank(_, _, search)
+      and arrangement_count(ranked) <= Int(search.max_arrangements)
   }
 
   // And none is refused for any other limit or stages.

@@ -5,7 +5,6 @@
 must only panic explicitly
 
 import ./instruction { Job }
-import ./orders { count_orders, orders_of }
 import ./quoting { quote }
 import ./site { Site, Unit, is_able }
 
@@ -43,48 +42,6 @@ fn letter_of(site: Site) -> u8 { site.unit?.letter else plain_letter }
 pub fn Placement.stage_labels(self) -> List<Text> {
   width = "{@sites.size}".size
   List.filled_by(@sites.size, at => "{"{at + 1}".pad_start(width)} {Char(letter_of(@sites[at]))}")
-}
-
-pub spec fn Placement.orders(self) -> Int { orders_of(@sites.map(site => site.unit)) }
-
-// Returns how many different orders the stages have, or none if that's more than an Int can hold.
-pub fn Placement.count_arrangements(self) -> Int? {
-  claim if result is some(count) { count == @orders() } else { @orders() > Int.max_value() }
-
-  count_orders(@sites.map(site => site.unit))
-}
-
-// Goes through every different order of a placement's stages, in the order of their letters' bytes:
-// the dot, then A, then M, then a.
-pub type Arrangements { letters: List<u8>? }
-
-pub fn Placement.arrangements(self) -> Arrangements {
-  Arrangements { letters: @text().bytes.sorted() }
-}
-
-pub Arrangements is Iterator {
-  fn next(edit self) -> Placement? {
-    letters = try @letters.take()
-    current = Placement.read(letters.utf8_lossy()) else panic("any order of the stages is valid")
-    @letters = next_permutation(letters)
-    current
-  }
-}
-
-fn next_permutation(take letters: List<u8>) -> List<u8>? {
-  for pivot in reverse 0..letters.size - 1 {
-    if letters[pivot] < letters[pivot + 1] {
-      smallest_larger = letters.find_last_where(other => other > letters[pivot]) else {
-        panic("the letter after the pivot is larger")
-      }
-
-      letters.swap(pivot, smallest_larger)
-      letters[pivot + 1..].reverse()
-      return letters
-    }
-  }
-
-  none
 }
 
 pub Placement is Shown {

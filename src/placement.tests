@@ -1,5 +1,3 @@
-import big { Nat }
-import random
 import ./helpers { placed }
 
 expect Placement.read(each("", "A", "M..", "AA.", "AMx", "am", "A M", "aM", "Aa", "AMm")) is none
@@ -13,62 +11,4 @@ test "only the highest unit of each kind is the last" {
   placement = placed("AM.AMA.")
   expect placement.sites.map(site => Job.all.any(job => site.is_last_for(job)))
     == [false, false, false, false, true, true, false]
-}
-
-fn arrangements_of(text: Str) -> List<Text> {
-  placed(text).arrangements().map(other => other.text())
-}
-
-test "each arrangement comes once" {
-  expect arrangements_of("MA.") == [".AM", ".MA", "A.M", "AM.", "M.A", "MA."]
-
-  many = arrangements_of("A..M.A.M")
-  expect many.size == 420 and Set.of(many).size == 420  // That's 8! / (4! 2! 2!).
-}
-
-test "arrangements are ordered letter by letter: the dot, A, M and then a" {
-  found = arrangements_of("aM.AaA")
-  places = found.map(text => text.bytes.map(letter => ".AMa".find(letter) else panic("it's there")))
-  expect found.size == 180 and places.is_sorted()
-}
-
-fn stages(a: Int, m: Int, dots: Int, basic: Int = 0) -> Placement {
-  placed("M".repeat(m) + "a".repeat(basic) + ".".repeat(dots) + "A".repeat(a))
-}
-
-test "the count is the number of arrangements that are gone through, and none comes twice" {
-  for a in 1..8 {
-    for m in 1..=8 - a {
-      for dots in 0..=8 - a - m {
-        for basic in 0..=8 - a - m - dots {
-          found = arrangements_of(stages(a, m, dots, basic).text())
-          expect stages(a, m, dots, basic).count_arrangements() == found.size
-          expect Set.of(found).size == found.size
-        }
-      }
-    }
-  }
-}
-
-fn factorial(n: Int) -> Nat {
-  var product = Nat.from_u64(1)
-  for factor in 1..=n { product = product.mul(Nat.from_u64(u64(factor))) }
-  product
-}
-
-test "the count is that of the formula, in numbers of any size" (seed: u64) {
-  var rng = random.new(seed)
-  (a, m, dots) = (1 + rng.below(25), 1 + rng.below(25), rng.below(25))
-  basic = each(0, 1 + rng.below(8))
-  repeats = factorial(a).mul(factorial(m)).mul(factorial(dots)).mul(factorial(basic))
-  exact = factorial(a + m + dots + basic).div_rem(repeats) else panic("a factorial isn't zero")
-  expect stages(a, m, dots, basic).count_arrangements() == exact.quotient.decimal().to_int()
-}
-
-test "the count is exact up to the largest Int" {
-  expect stages(33, 33, 0).count_arrangements() == 7_219_428_434_016_265_740
-  expect stages(34, 33, 0).count_arrangements() is none  // This one would fit in a u64.
-  expect stages(1, 1, 100_000).count_arrangements() == 100_002 * 100_001
-  expect stages(1, 1, 100_000, basic: 1).count_arrangements() == 100_003 * 100_002 * 100_001
-  expect stages(30_000, 30_000, 30_000).count_arrangements() is none
 }

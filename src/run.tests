@@ -1,4 +1,5 @@
 import random
+import ./arrangements
 import ./flight { Packet }
 import ./helpers { example, hex_examples, placed }
 import ./hex
@@ -149,7 +150,7 @@ test "a program with no mul runs the same, cycle for cycle, with a as with A" (s
 
 test "a program with a mul keeps time with the timed model, wherever the a and the A are" {
   code = hex.parse(example("squares.hex"))
-  for arrangement in placed("AaaM.").arrangements() {
+  for arrangement in arrangements.of(placed("AaaM.")) {
     expect_same_timing(code, arrangement.text(), 1000)
   }
 }
