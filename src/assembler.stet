@@ -3,10 +3,10 @@
 must only panic explicitly
 
 import ./instruction { Instruction, Memory, Word }
-import ./meaning { state_after }
 import ./program { Program, max_instructions }
 import ./source { Line }
 import ./syntax { Parsed, Statement, Unexpected, Value }
+import ./spec/meaning { state_after }
 
 pub data Mistake { line_number: Int, problem: Problem }
 

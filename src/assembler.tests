@@ -1,5 +1,5 @@
 import random
-import ./model
+import ./spec/model
 
 pub fn assemble(text: [u8]) -> Program {
   var splitter = source.Splitter.new(), assembler = Assembler.new()

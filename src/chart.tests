@@ -1,9 +1,9 @@
 import random
 import ./helpers { placed }
 import ./hex
-import ./model
 import ./run { Run }
-import ./timed { Place, Timed }
+import ./spec/model
+import ./spec/timed { Place, Timed }
 
 // Returns the bands of a whole run, or of its first 150 cycles.
 fn bands(code: [u8], letters: Str) -> List<Text> {

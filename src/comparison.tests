@@ -2,7 +2,7 @@ import random
 import unicode
 import ./helpers { placed }
 import ./hex
-import ./model
+import ./spec/model
 
 test "ranking in batches keeps what sorting everything would" {
   // set r1, 5; add r1, r1, r1; store r1, [r0+8]; load r2, [r0+8]; mul r2, r2, r1

@@ -2,7 +2,7 @@
 // which descends.
 
 import ./instruction { Address, Instruction, Job, Register, Word }
-import ./meaning { cell_of }
+import ./spec/meaning { cell_of }
 
 pub data Binding { register: Register, value: Word }
 

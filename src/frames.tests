@@ -1,9 +1,9 @@
 import random
 import ./helpers { placed, tiny }
 import ./hex
-import ./model
 import ./run { Run }
-import ./timed { Climber, Timed }
+import ./spec/model
+import ./spec/timed { Climber, Timed }
 
 fn frame_at(cycle: Int, listing: Str, letters: Str) -> Text {
   loaded = program.load(hex.parse(listing))

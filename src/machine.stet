@@ -1,29 +1,31 @@
 // The whole machine: a fetcher below the pipeline, the register file's queue above it, and a clock.
 
-part proofs/basic, proofs/machine, proofs/progress
+part proofs/no_deadlock, proofs/no_multiplier, proofs/progress
 
-import ./clock { Ends, View, has_half_moved, falls, has_moved, rises, view_of, with_request }
-import ./distance {
-  carrier, first_need, front, gets_on_or_waits, queue_moves_up, requests_ahead, work_left,
-}
 import ./flight { Binding, Flight, Packet }
 import ./instruction { Address, Job, Memory, Register, Word }
-import ./jam {
-  StageCycle, delay, entry_weight, flow, is_risky, is_safe, load, longest_hold, makes_no_risk,
-  next_delay, pays_for_fetch, pays_for_packet, straight_run,
-}
-import ./meaning { State, instruction_in, state_after, step }
-import ./moves { is_move }
-import ./operands { is_in_order_from }
 import ./pipeline { Pipeline }
 import ./placement { Placement, has_unit_from }
 import ./program { Program }
-import ./route { is_on_route, nothing_out, route_ends }
 import ./site { Unit }
 import ./stage { Signals, Stage, arbitrate, can_work, has_worked, memory_after }
-import ./stores { is_memory_right }
-import ./supply { Need, carries, is_unmet, is_unmet_at, lacks }
 import ./units
+import ./spec/meaning { State, instruction_in, state_after, step }
+import ./spec/moves { is_move }
+import ./spec/one_cycle {
+  Ends, View, has_half_moved, falls, has_moved, rises, view_of, with_request,
+}
+import ./spec/operands { is_in_order_from }
+import ./proofs/distance {
+  carrier, first_need, front, gets_on_or_waits, queue_moves_up, requests_ahead, work_left,
+}
+import ./proofs/jam {
+  StageCycle, delay, entry_weight, flow, is_risky, is_safe, load, longest_hold, makes_no_risk,
+  next_delay, pays_for_fetch, pays_for_packet, straight_run,
+}
+import ./proofs/route { is_on_route, nothing_out, route_ends }
+import ./proofs/stores { is_memory_right }
+import ./proofs/supply { Need, carries, is_unmet, is_unmet_at, lacks }
 
 pub type Event =
   | fetched(Address)

@@ -3,7 +3,7 @@ import ./arrangements
 import ./flight { Binding }
 import ./helpers { example, placed }
 import ./hex
-import ./model { Model, Step }
+import ./spec/model { Model, Step }
 
 // Returns the registers that a program leaves, or none if it doesn't halt soon.
 fn registers_after(listing: [u8]) -> List<Word>? {

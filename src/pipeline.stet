@@ -5,14 +5,14 @@
 
 import ./flight { Binding, Flight, Packet }
 import ./instruction { Address, Instruction, Memory, Register, Registers, register_count }
-import ./moves { is_move }
-import ./operands {
-  are_executed_safely, is_in_order_from, is_kept, is_on_wrong_path, is_turn_due, is_up_to_date,
-  kept_below, unchanged_above,
-}
 import ./placement { Placement, has_unit_from }
 import ./site { Unit }
 import ./stage { Event, Signals, Stage, can_work, memory_after }
+import ./spec/moves { is_move }
+import ./spec/operands {
+  are_executed_safely, is_in_order_from, is_kept, is_on_wrong_path, is_turn_due, is_up_to_date,
+  kept_below, unchanged_above,
+}
 
 pub type Pipeline {
   pub readonly placement: Placement,

@@ -3,8 +3,8 @@ import ./arrangements
 import ./flight { Packet }
 import ./helpers { example, hex_examples, placed }
 import ./hex
-import ./model { Model }
-import ./timed { Bundle, Counts, Timed }
+import ./spec/model { Model }
+import ./spec/timed { Bundle, Counts, Timed }
 
 fn bundle_of(packet: Packet) -> Bundle {
   slots = [packet.first, packet.second]

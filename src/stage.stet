@@ -2,10 +2,10 @@
 
 import ./flight { Binding, Flight, Packet }
 import ./instruction { Memory }
-import ./meeting { flight_after, is_settled, packet_after }
-import ./meaning { cycles_of }
 import ./site { Site, Unit }
 import ./units { is_execution, with_store }
+import ./spec/meaning { cycles_of }
+import ./spec/meeting { flight_after, is_settled, packet_after }
 
 // What a stage has just done, for the pictures and the counts.
 pub type Event =

@@ -2,7 +2,7 @@
 
 import ./flight { Binding, Flight, Packet }
 import ./instruction { Address, Instruction, Memory, Word }
-import ./meaning { cell_of, guess_of, next_of, value_of }
+import ./spec/meaning { cell_of, guess_of, next_of, value_of }
 
 // The fetcher guesses that a branch backward is taken, as a loop's is, and that one forward isn't.
 pub fn guess_next(address: Address, fetched: Instruction) -> Address {

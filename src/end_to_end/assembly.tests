@@ -3,7 +3,7 @@
 import random
 import server/scenarios { CommandResult, run_command, start_command, write_file }
 import ../main { every_command, lines, random_command, refusal, with_tool }
-import ../model
+import ../spec/model
 
 test "every command gives the same output for a program in assembly as in bytes" (seed: u64)
     with scenarios {

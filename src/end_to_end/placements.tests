@@ -6,7 +6,7 @@ import system
 import server/scenarios { CommandResult, run_command }
 import ../helpers { tiny }
 import ../main { lines, refusal, summing, with_tool }
-import ../model
+import ../spec/model
 
 fn bad_placement(operand: Str, found: Str) -> CommandResult {
   rule = "must be a letter for each stage (A, a, M or a dot), with at least one A and one M"

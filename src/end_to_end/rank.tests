@@ -4,7 +4,7 @@ import random
 import server/scenarios { CommandResult, run_command, start_command, write_file }
 import ../helpers { example, tiny }
 import ../main { cut_short, every_command, lines, over_limit, summing, summing_squares, with_tool }
-import ../model
+import ../spec/model
 
 test "rank lists the fastest arrangements and the slowest" with scenarios {
   with_tool(() => {

@@ -4,13 +4,13 @@
 // A store changes memory when it's executed, which is before it retires. So memory is ahead of the
 // register file, by the executed stores that are still in the pipeline.
 
-import ./flight { Flight }
-import ./instruction { Memory, Word }
-import ./meaning { value_of }
-import ./moves { Move, is_move }
-import ./operands { are_executed_safely }
-import ./stage { Stage, memory_after }
-import ./units { with_store }
+import ../flight { Flight }
+import ../instruction { Memory, Word }
+import ../stage { Stage, memory_after }
+import ../units { with_store }
+import ../spec/meaning { value_of }
+import ../spec/moves { Move, is_move }
+import ../spec/operands { are_executed_safely }
 
 // The word that the nearest executed store put in `cell`, looking up from stage `from`.
 spec fn stored(stages: [Stage], from: Int, cell: Word) -> Word? {

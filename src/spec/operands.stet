@@ -4,8 +4,8 @@
 // Instructions never overtake, so those above a stage are exactly the earlier ones that haven't
 // retired, with the latest of them nearest.
 
-import ./instruction { Register, Registers, Word }
-import ./stage { Stage }
+import ../instruction { Register, Registers, Word }
+import ../stage { Stage }
 
 // The value that the nearest writer of `register` gives it, looking up from stage `from`. That's
 // none if the writer hasn't been executed, and the register file's value if there's no writer.

@@ -1,11 +1,11 @@
 // Exactly what each of the pipeline's moves does to its stages. Pipeline's methods claim these, and
 // the proofs about a whole run start from them. None of this runs.
 
-import ./flight { Flight, Packet }
-import ./instruction { Address, Instruction, Memory }
+import ../flight { Flight, Packet }
+import ../instruction { Address, Instruction, Memory }
+import ../site { Site }
+import ../stage { Stage, has_worked }
 import ./meeting { flight_after, packet_after }
-import ./site { Site }
-import ./stage { Stage, has_worked }
 
 pub spec type Move =
   | enter(Address, Instruction)

@@ -1,8 +1,8 @@
 // What a program means: README.md's machine, running one instruction at a time with no pipeline.
 // These are the terms that claims use, and none of this runs. It shares no code with the units.
 
-import ./instruction { Address, Instruction, Memory, Opcode, Registers, Word }
-import ./program { Program }
+import ../instruction { Address, Instruction, Memory, Opcode, Registers, Word }
+import ../program { Program }
 
 // `next` is none once the program has halted.
 pub spec data State { next: Address?, registers: Registers, memory: Memory }

@@ -1,11 +1,11 @@
 // How far the next instruction is from retiring. These are the terms of Machine's claims, and none
 // of this runs.
 
-import ./clock { Ends, View, falls, rises }
-import ./flight { Flight, Packet }
+import ../flight { Flight, Packet }
+import ../stage { Stage, can_work }
 import ./jam { StageCycle }
-import ./stage { Stage, can_work }
 import ./supply { Need, carries }
+import ../spec/one_cycle { Ends, View, falls, rises }
 
 // The stage of the oldest instruction, or of the redirect that will have it fetched. It's -1 if
 // there's neither.

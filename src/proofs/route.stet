@@ -1,12 +1,12 @@
 // What it means for the pipeline to hold the instructions that the program calls for. These are the
 // terms of Machine's claims, and none of this runs.
 
-import ./flight { Flight }
-import ./instruction { Address }
-import ./meaning { guess_of, next_of }
-import ./moves { Move, is_move }
-import ./operands { are_executed_safely }
-import ./stage { Stage }
+import ../flight { Flight }
+import ../instruction { Address }
+import ../stage { Stage }
+import ../spec/meaning { guess_of, next_of }
+import ../spec/moves { Move, is_move }
+import ../spec/operands { are_executed_safely }
 
 // The instructions follow on from one another, from `first` at the top down to `fetcher`, which is
 // the address that will be read next.

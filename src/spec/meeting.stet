@@ -1,8 +1,8 @@
 // What it means to compare an instruction with a packet. These are the terms that claims use, and
 // stage.stet has the code that runs.
 
-import ./flight { Binding, Flight, Packet }
-import ./instruction { Register, Word }
+import ../flight { Binding, Flight, Packet }
+import ../instruction { Register, Word }
 
 // The instruction collects what it lacks, unless a redirect flushes it.
 pub spec fn flight_after(occupant: Flight?, packet: Packet) -> Flight? {

@@ -6,13 +6,13 @@
 // fetcher can only keep up in straight-line code, which comes to an end. `longest_hold` adds all
 // this up.
 
-import ./clock { View, falls, has_moved, rises }
-import ./flight { Flight, Packet }
-import ./instruction { Address, Memory }
-import ./meaning { guess_of }
-import ./operands { is_in_order_from, is_on_wrong_path }
-import ./site { Site }
-import ./stage { Stage, has_worked }
+import ../flight { Flight, Packet }
+import ../instruction { Address, Memory }
+import ../site { Site }
+import ../stage { Stage, has_worked }
+import ../spec/meaning { guess_of }
+import ../spec/one_cycle { View, falls, has_moved, rises }
+import ../spec/operands { is_in_order_from, is_on_wrong_path }
 
 // This gets smaller in each cycle that a packet in stage `at` can't fall.
 pub spec fn longest_hold(stages: [Stage], fetcher: Address?, at: Int) -> Int {

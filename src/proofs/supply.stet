@@ -1,10 +1,10 @@
 // What it means for no instruction to wait in vain. These are the terms of Machine's claims, and
 // none of this runs.
 
-import ./flight { Flight, Packet }
-import ./instruction { Register }
-import ./moves { Move, is_move }
-import ./stage { Stage }
+import ../flight { Flight, Packet }
+import ../instruction { Register }
+import ../stage { Stage }
+import ../spec/moves { Move, is_move }
 
 pub spec type Need = operand(Register) | turn
 

@@ -1,12 +1,12 @@
 // What one cycle's moves do to a stage, in terms of that stage and its two neighbors alone. These
 // are the terms of Machine's claims, and none of this runs.
 
-import ./flight { Flight, Packet }
-import ./instruction { Address, Register }
+import ../flight { Flight, Packet }
+import ../instruction { Address, Register }
+import ../site { Site }
+import ../stage { Stage }
 import ./meaning { guess_of }
 import ./meeting { flight_after, packet_after }
-import ./site { Site }
-import ./stage { Stage }
 
 // How a stage begins a cycle. The fetcher and the register file are described in the same way.
 pub spec data View { flight: Flight?, offers_flight: Bool, packet: Packet }
