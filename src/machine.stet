@@ -1,6 +1,6 @@
 // The whole machine: a fetcher below the pipeline, the register file's queue above it, and a clock.
 
-part proofs/no_deadlock, proofs/no_multiplier, proofs/progress
+part proofs/no_deadlock, proofs/no_multiplier, proofs/progress, proofs/right_answer
 
 import ./flight { Binding, Flight, Packet }
 import ./instruction { Address, Job, Memory, Register, Word }
@@ -8,7 +8,7 @@ import ./pipeline { Pipeline }
 import ./placement { Placement, has_unit_from }
 import ./program { Program }
 import ./site { Unit }
-import ./stage { Signals, Stage, arbitrate, can_work, has_worked, memory_after }
+import ./stage { Signals, Stage, arbitrate }
 import ./units
 import ./spec/meaning { State, instruction_in, state_after, step }
 import ./spec/moves { is_move }
@@ -16,6 +16,7 @@ import ./spec/one_cycle {
   Ends, View, has_half_moved, falls, has_moved, rises, view_of, with_request,
 }
 import ./spec/operands { is_in_order_from }
+import ./spec/work { can_work, has_worked, memory_after }
 import ./proofs/distance {
   carrier, first_need, front, gets_on_or_waits, queue_moves_up, requests_ahead, work_left,
 }

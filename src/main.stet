@@ -3,7 +3,7 @@
 import cli
 import io
 import system
-import ./arrangements { arrangement_count }
+import ./arrangements
 import ./command_line { Options, Window }
 import ./comparison
 import ./input
@@ -11,6 +11,7 @@ import ./picture { Style }
 import ./placement { Placement }
 import ./program { Program }
 import ./run { Run }
+import ./spec/counting { arrangement_count }
 
 table Failure | exit_code: u8 {
   unfinished  | 1

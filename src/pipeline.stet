@@ -7,12 +7,13 @@ import ./flight { Binding, Flight, Packet }
 import ./instruction { Address, Instruction, Memory, Register, Registers, register_count }
 import ./placement { Placement, has_unit_from }
 import ./site { Unit }
-import ./stage { Event, Signals, Stage, can_work, memory_after }
+import ./stage { Event, Signals, Stage }
 import ./spec/moves { is_move }
 import ./spec/operands {
-  are_executed_safely, is_in_order_from, is_kept, is_on_wrong_path, is_turn_due, is_up_to_date,
-  kept_below, unchanged_above,
+  are_executed_safely, is_in_order_from, is_on_wrong_path, is_turn_due, is_up_to_date,
 }
+import ./spec/work { can_work, memory_after }
+import ./proofs/latest_writer { is_kept, kept_below, unchanged_above }
 
 pub type Pipeline {
   pub readonly placement: Placement,

@@ -3,9 +3,9 @@
 import ./flight { Binding, Flight, Packet }
 import ./instruction { Memory }
 import ./site { Site, Unit }
-import ./units { is_execution, with_store }
-import ./spec/meaning { cycles_of }
+import ./units
 import ./spec/meeting { flight_after, is_settled, packet_after }
+import ./spec/work { has_worked, memory_after }
 
 // What a stage has just done, for the pictures and the counts.
 pub type Event =
@@ -50,48 +50,6 @@ pub fn Stage.release_flight(edit self) -> Flight {
 }
 
 pub fn Stage.release_packet(edit self) -> Packet { replace(edit @packet, Packet {}) }
-
-pub spec fn can_work(holder: Stage, site: Site) -> Bool {
-  holder.flight is some(flight)
-    and not flight.is_executed
-    and flight.is_ready()
-    and site.can_do(flight.instruction.job())
-}
-
-// What one cycle of a unit does. It executes its instruction once it has spent that opcode's cycles
-// on it, and there's room for the result.
-pub spec fn has_worked(before: Stage, site: Site, memory: Memory, after: Stage) -> Bool {
-  flight = before.flight else return after == before
-  if not can_work(before, site) { return after == before }
-
-  worked = if flight.cycles_worked < cycles_of(flight.instruction.opcode) {
-    Flight { ..flight, cycles_worked: flight.cycles_worked + 1 }
-  } else {
-    flight
-  }
-
-  if finishes(before, site) {
-    after.flight is some(done) and is_execution(worked, before.packet, memory, done, after.packet)
-  } else {
-    after.flight == worked and after.packet == before.packet
-  }
-}
-
-spec fn finishes(holder: Stage, site: Site) -> Bool {
-  can_work(holder, site)
-    and holder.flight is some(flight)
-    and flight.cycles_worked + 1 >= cycles_of(flight.instruction.opcode)
-    and (flight.instruction.target is none or holder.packet.has_room())
-}
-
-// Memory after that cycle.
-pub spec fn memory_after(before: Stage, site: Site, memory: Memory) -> Memory {
-  if finishes(before, site) and before.flight is some(flight) {
-    with_store(flight, memory)
-  } else {
-    memory
-  }
-}
 
 // Gives the stage's unit one cycle.
 pub fn Stage.work(edit self, site: Site, edit memory: Memory, report: fn(Event)) {

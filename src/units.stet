@@ -2,7 +2,8 @@
 
 import ./flight { Binding, Flight, Packet }
 import ./instruction { Address, Instruction, Memory, Word }
-import ./spec/meaning { cell_of, guess_of, next_of, value_of }
+import ./spec/meaning { guess_of }
+import ./spec/work { is_execution, with_store }
 
 // The fetcher guesses that a branch backward is taken, as a loop's is, and that one forward isn't.
 pub fn guess_next(address: Address, fetched: Instruction) -> Address {
@@ -13,40 +14,6 @@ pub fn guess_next(address: Address, fetched: Instruction) -> Address {
     :branch if fetched.number <= address => fetched.number
     else => address + 1
   }
-}
-
-// A unit has executed `before`, on the operands that it held. That leaves `after` beside `sent`.
-pub spec fn is_execution(
-  before: Flight,
-  packet: Packet,
-  memory: Memory,
-  after: Flight,
-  sent: Packet,
-) -> Bool {
-  instruction = before.instruction
-  (left, right) = (before.left else 0, before.right else 0)
-  value = value_of(instruction, left, right, memory[cell_of(instruction, left)])
-  next = next_of(before.address, instruction, left, right)
-
-  var expected = Packet { ..packet, has_turn: packet.has_turn or before.has_turn }
-  if instruction.target is some(register) {
-    binding = Binding { register, value }
-    if packet.first is none { expected.first = binding } else { expected.second = binding }
-  }
-
-  if next != guess_of(before.address, instruction) { expected.redirect = next }
-
-  after == Flight { ..before, has_turn: false, is_executed: true, value: after.value }
-    and (instruction.target is none or after.value == value)
-    and sent == expected
-}
-
-// Only a store changes memory, and only in the word that it names.
-pub spec fn with_store(flight: Flight, memory: Memory) -> Memory {
-  var changed = memory
-  if flight.instruction.opcode is :store { changed[flight.cell()] = flight.right else 0 }
-
-  changed
 }
 
 // Finishes the instruction, and adds what it produces to the packet in its stage.

@@ -2,10 +2,11 @@
 // of this runs.
 
 import ../flight { Flight, Packet }
-import ../stage { Stage, can_work }
+import ../stage { Stage }
 import ./jam { StageCycle }
 import ./supply { Need, carries }
 import ../spec/one_cycle { Ends, View, falls, rises }
+import ../spec/work { can_work }
 
 // The stage of the oldest instruction, or of the redirect that will have it fetched. It's -1 if
 // there's neither.

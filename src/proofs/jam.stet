@@ -9,10 +9,11 @@
 import ../flight { Flight, Packet }
 import ../instruction { Address, Memory }
 import ../site { Site }
-import ../stage { Stage, has_worked }
+import ../stage { Stage }
 import ../spec/meaning { guess_of }
 import ../spec/one_cycle { View, falls, has_moved, rises }
 import ../spec/operands { is_in_order_from, is_on_wrong_path }
+import ../spec/work { has_worked }
 
 // This gets smaller in each cycle that a packet in stage `at` can't fall.
 pub spec fn longest_hold(stages: [Stage], fetcher: Address?, at: Int) -> Int {

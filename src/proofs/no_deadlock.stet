@@ -1,13 +1,6 @@
-// The two lemmas about a whole machine. None of this runs.
+// Why a machine that hasn't halted never stands still. None of this runs.
 
 part of machine
-
-// Nothing follows a halt, so by then no store is left to retire.
-pub proof fn halts_with_answer(machine: Machine) {
-  claim machine.is_halted == machine.has_answer_to(machine.program)
-
-  route_ends(machine.pipeline.stages, machine.next_address)
-}
 
 // Something will leave this stage in the next cycle, or its unit will get on with an instruction.
 spec fn Machine.is_due(self, at: Int) -> Bool {

@@ -1,5 +1,4 @@
-// What it means for the pipeline to hold the instructions that the program calls for. These are the
-// terms of Machine's claims, and none of this runs.
+// Why the pipeline always holds the instructions that the program calls for. None of this runs.
 
 import ../flight { Flight }
 import ../instruction { Address }

@@ -1,16 +1,15 @@
-// What it means for loads and stores to be right. These are the terms of Machine's claims, and none
-// of this runs.
+// Why every load and store is right. None of this runs.
 //
 // A store changes memory when it's executed, which is before it retires. So memory is ahead of the
 // register file, by the executed stores that are still in the pipeline.
 
 import ../flight { Flight }
 import ../instruction { Memory, Word }
-import ../stage { Stage, memory_after }
-import ../units { with_store }
+import ../stage { Stage }
 import ../spec/meaning { value_of }
 import ../spec/moves { Move, is_move }
 import ../spec/operands { are_executed_safely }
+import ../spec/work { memory_after, with_store }
 
 // The word that the nearest executed store put in `cell`, looking up from stage `from`.
 spec fn stored(stages: [Stage], from: Int, cell: Word) -> Word? {

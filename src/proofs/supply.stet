@@ -1,5 +1,4 @@
-// What it means for no instruction to wait in vain. These are the terms of Machine's claims, and
-// none of this runs.
+// Why no instruction waits in vain. None of this runs.
 
 import ../flight { Flight, Packet }
 import ../instruction { Register }

@@ -4,8 +4,9 @@
 import ../flight { Flight, Packet }
 import ../instruction { Address, Instruction, Memory }
 import ../site { Site }
-import ../stage { Stage, has_worked }
+import ../stage { Stage }
 import ./meeting { flight_after, packet_after }
+import ./work { has_worked }
 
 pub spec type Move =
   | enter(Address, Instruction)
