@@ -12,8 +12,8 @@ None.
    would. No run sees what another stored.
 5. Every stage decides from what it and its two neighbors hold, and nothing else. Only the fetcher's
    requests to the register file bypass the stages.
-6. No `a` ever executes a `mul`, and a program that has no `mul` runs the same, cycle for cycle, with
-   `a` in a stage as with `A` there.
+6. No `a` ever executes a `mul`, and a program that has no `mul` runs the same, cycle for cycle,
+   with `a` in a stage as with `A` there.
 7. The pictures and the times are those of the run that took place.
 8. A program in hex or assembly gives the same answer, or the same mistake on the same line,
    whichever line endings it has, and with or without one byte-order mark at its start.
@@ -34,12 +34,12 @@ None.
 - An instruction stays in its stage while a unit works on it, and then until that stage's packet has
   room for its result.
 - An instruction asks for y before z, but a branch for x before y, and a store for y before x.
-- A request can be answered from the cycle after the fetch on. It's still answered if its instruction
-  was flushed, or got its operand on the way.
-- A register that's asked for again keeps its place in the queue. The turn isn't queued twice either,
-  and goes with the next packet.
-- The finishing time is the cycle in which the halt retires. That halt counts as an instruction, even
-  if the program only ran off its end. An empty program is just that halt.
+- A request can be answered from the cycle after the fetch on. It's still answered if its
+  instruction was flushed, or got its operand on the way.
+- A register that's asked for again keeps its place in the queue. The turn isn't queued twice
+  either, and goes with the next packet.
+- The finishing time is the cycle in which the halt retires. That halt counts as an instruction,
+  even if the program only ran off its end. An empty program is just that halt.
 
 ### Reading a program
 - A program is checked whole before it runs, so a bad instruction is refused even if it would never
@@ -53,23 +53,21 @@ None.
   out.
 
 ### The command line
-- `rank` refuses too many arrangements before it reads the program, so it doesn't wait for input, and
-  a mistake in the program goes unreported.
+- `rank` refuses too many arrangements before it reads the program, so it doesn't wait for input,
+  and a mistake in the program goes unreported.
 - `--max-arrangements` goes up to 9,223,372,036,854,775,807. A refusal gives any number up to that,
   and says "too many" in place of a larger one. It limits the count, and not the wait.
 - A bad placement is quoted as a mistake in assembly is, with escapes for control characters, and an
   empty one is `""`. A mistyped option or a bad `--max-cycles` is reported in its place, but a bad
   value of any other option isn't.
-- The exit code is 1 if a run reached `--max-cycles`, 2 for a bad command line or program or a
-  ranking that's refused, 3 if the output couldn't be written, and 141, with no message, if its
-  reader went away.
 
 ### The output
 - `stalls` counts a cycle for each instruction that waits at its last unit for an operand or the
   turn. `canceled` includes the results that were replaced. Both include work on wrong paths.
-- `chart` leaves out a turn that travels with a redirect, since nothing can take it. `draw` shows it.
+- `chart` leaves out a turn that travels with a redirect, since nothing can take it. `draw` shows
+  it.
 - In `compare`, placements that tie stay in the order given.
-- Runs that reach `--max-cycles` come last, with `>` before their time. They all tie, so `rank` calls
-  none of them the fastest or the slowest.
+- Runs that reach `--max-cycles` come last, with `>` before their time. They all tie, so `rank`
+  calls none of them the fastest or the slowest.
 - The final state lists only the registers and words that aren't zero. After `--max-cycles`, memory
   may show a store that hasn't retired yet.
